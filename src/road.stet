@@ -14,12 +14,13 @@ pub table Side | east_by: Int | south_by: Int | exit_step: Int | opposite: Side 
   west         | -1           | 0             | 6              | :east
 }
 
-// Roundabouts stand on a grid, and neighbours are linked. Any other side may have a named road.
+// Roundabouts stand on a grid, and neighbours are linked. Every other side has a road, which
+// may be named.
 pub data Roundabout {
   column: Size = 0,
   row: Size = 0,
   has_inner_lane: Bool = false,
-  roads: List<(Side, Text)>,
+  roads: List<(Side, Text)> = [],
 }
 
 // Each case begins with the index of its roundabout.
@@ -55,7 +56,7 @@ pub fn Road.new(roundabouts: [Roundabout]) -> Road {
     for side in Side.all {
       if neighbour(roundabouts, index, side) is not none {
         places.push(:link(index, side))
-      } else if roundabout.road_at(side) is not none {
+      } else {
         places.push(:entrance(index, side))
         places.push(:exit(index, side))
       }
@@ -63,11 +64,6 @@ pub fn Road.new(roundabouts: [Roundabout]) -> Road {
   }
 
   Road { roundabouts, spaces: places.map(place => connect(roundabouts, places, place)) }
-}
-
-pub fn Roundabout.road_at(self, side: Side) -> Text? {
-  road = try @roads.first_where(road => road.0 == side)
-  road.1
 }
 
 fn neighbour(roundabouts: [Roundabout], index: Size, side: Side) -> Size? {

@@ -23,7 +23,8 @@ test "an exit leaves just before its entrance joins" {
   expect road.at(:outer(0, 6)).exit == road.id_of(:exit(0, :west))
   expect road.at(:entrance(0, :west)).ahead == road.id_of(:outer(0, 7))
   expect road.at(:entrance(0, :west)).gives_way_to == road.id_of(:outer(0, 6))
-  expect road.at(:outer(0, 4)).exit is none
+  expect road.at(:outer(0, 4)).exit == road.id_of(:exit(0, :south))
+  expect road.at(:outer(0, 5)).exit is none
 }
 
 test "neighbours are linked both ways" {
