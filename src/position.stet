@@ -1,4 +1,5 @@
 // Where every vehicle is. Only this module can change a position.
+import ./highway_code { course, refusal, signal_refusal }
 import ./road { SpaceId, spaces_per_lap }
 import ./scene { Scene, you }
 
@@ -56,4 +57,37 @@ fn starting_vehicle(scene: Scene, who: Size) -> Vehicle {
 
 pub fn Position.occupant(self, space: SpaceId) -> Size? {
   @vehicles.find_where(vehicle => vehicle.fills(space))
+}
+
+pub fn Position.signal(edit self, scene: Scene, who: Size, manoeuvre: Manoeuvre) {
+  proved require who < @vehicles.size
+  proved require signal_refusal(scene, who, @vehicles[who], manoeuvre) is none
+
+  @vehicles[who].signal = manoeuvre
+}
+
+// This is the only way to move a vehicle, so every caller has to prove that the rules allow it.
+pub fn Position.make(edit self, scene: Scene, who: Size, manoeuvre: Manoeuvre) {
+  proved require who < @vehicles.size
+  proved require refusal(scene, self, who, manoeuvre) is none
+
+  @vehicles[who] = @vehicles[who].after(scene, who, manoeuvre)
+}
+
+pub fn Vehicle.after(self, scene: Scene, who: Size, manoeuvre: Manoeuvre) -> Vehicle {
+  stalls = if manoeuvre == :stall { @stalls - 1 } else { @stalls }
+  if manoeuvre is :wait | :stall {
+    // A bus whose front is off the board is no longer held up by anything on it.
+    return Vehicle { at: @at, tail: if @at is none { none } else { @tail }, stalls }
+  }
+
+  kind = scene.drivers[who].kind
+  to = course(scene, who, @at, manoeuvre).to
+  Vehicle {
+    at: to,
+    tail: if kind == :bus { @at } else { none },
+    may_pause: to is some(space)
+      and (kind is :tractor | :hearse or scene.road.spaces[space].is_crossing()),
+    stalls,
+  }
 }

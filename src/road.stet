@@ -125,6 +125,8 @@ pub fn Road.junction_with(self, name: Str) -> (Size, Side) {
   panic("a road has that name")
 }
 
+pub fn Road.two_ahead(self, from: SpaceId) -> SpaceId? { @spaces[try @spaces[from].ahead].ahead }
+
 // A change of lane also goes one space forward.
 pub fn Road.across(self, from: SpaceId) -> SpaceId? { @spaces[try @spaces[from].beside].ahead }
 

@@ -1,0 +1,158 @@
+// The rule book. `refusal` is the only judge of a move, for the player and the traffic alike.
+import ./position { Manoeuvre, Position, Vehicle }
+import ./road { SpaceId }
+import ./scene { Scene, you }
+
+// Where a case holds a number, it's the other vehicle concerned.
+pub type Refusal =
+  | no_other_lane
+  | no_exit_here
+  | not_on_roundabout
+  | too_heavy
+  | must_rest
+  | signalled_otherwise
+  | occupied(Size)
+  | must_give_way(Size)
+  | must_leave_room(Size)
+  | would_pass_hearse(Size)
+  | wrong_exit
+  | exit_is_due
+  | must_keep_moving
+  | not_a_learner
+  | battery_flat
+  | would_block_exit
+
+// The spaces that a move drives into. It has none if it stands still or leaves the board.
+pub data Course { via: SpaceId? = none, to: SpaceId? = none }
+
+pub fn Course.uses(self, space: SpaceId) -> Bool { @via == space or @to == space }
+
+pub fn course(scene: Scene, who: Size, from: SpaceId?, manoeuvre: Manoeuvre) -> Course {
+  at = from else {
+    return if manoeuvre == :ahead { Course { to: scene.routes[who].entrance } } else { Course {} }
+  }
+
+  space = scene.road.spaces[at]
+  match manoeuvre {
+    :ahead => Course { to: space.ahead }
+    :fast => Course { via: space.ahead, to: scene.road.two_ahead(at) }
+    :lane => Course { to: scene.road.across(at) }
+    :exit => Course { to: space.exit }
+    :wait | :stall => Course {}
+  }
+}
+
+// Returns why the vehicle may not make this manoeuvre now, or none if it may.
+pub fn refusal(scene: Scene, position: Position, who: Size, manoeuvre: Manoeuvre) -> Refusal? {
+  vehicle = position.vehicles[who]
+  if manoeuvre == :wait and is_stuck(scene, position, who) { return none }
+  if obstacle(scene, position, who, manoeuvre) is some(reason) { return reason }
+  if is_called_for(scene, who, vehicle, manoeuvre) { return none }
+  if manoeuvre == :ahead and is_thwarted(scene, position, who) { return none }
+  if vehicle.signal is none { :exit_is_due } else { :signalled_otherwise }
+}
+
+// Returns why a learner may not signal this manoeuvre, or none if it may. Other vehicles don't come
+// into it, since they'll have moved by then.
+pub fn signal_refusal(scene: Scene, who: Size, vehicle: Vehicle, signal: Manoeuvre) -> Refusal? {
+  if restriction(scene, who, vehicle, signal) is some(reason) { return reason }
+  if who == you or is_on_route(scene, who, vehicle, signal) { none } else { :exit_is_due }
+}
+
+// A learner has to do what it signalled, and anyone else has to head for their exit.
+fn is_called_for(scene: Scene, who: Size, vehicle: Vehicle, manoeuvre: Manoeuvre) -> Bool {
+  if vehicle.signal is some(signal) { return manoeuvre == signal }
+  is_on_route(scene, who, vehicle, manoeuvre)
+}
+
+// Tests that the manoeuvre either stands still or gets closer to the driver's exit.
+fn is_on_route(scene: Scene, who: Size, vehicle: Vehicle, manoeuvre: Manoeuvre) -> Bool {
+  from = vehicle.at else return true
+  to = course(scene, who, from, manoeuvre).to else return true
+  distances = scene.routes[who].distances
+  distances[to] is some(after) and distances[from] is some(before) and after < before
+}
+
+// Tests that the vehicle can't do what's called for. A chance to pause doesn't excuse the traffic
+// from going round again, but a learner who signalled one isn't thwarted.
+fn is_thwarted(scene: Scene, position: Position, who: Size) -> Bool {
+  vehicle = position.vehicles[who]
+  if vehicle.signal is some(signal) { return obstacle(scene, position, who, signal) is not none }
+  not [Manoeuvre.ahead, :fast, :lane, :exit].any(manoeuvre => {
+    obstacle(scene, position, who, manoeuvre) is none
+      and is_on_route(scene, who, vehicle, manoeuvre)
+  })
+}
+
+fn is_stuck(scene: Scene, position: Position, who: Size) -> Bool {
+  obstacle(scene, position, who, :ahead) is not none and is_thwarted(scene, position, who)
+}
+
+fn obstacle(scene: Scene, position: Position, who: Size, manoeuvre: Manoeuvre) -> Refusal? {
+  restriction(scene, who, position.vehicles[who], manoeuvre)
+    else hazard(scene, position, who, manoeuvre)
+}
+
+// Applies the rules that would hold on an empty road.
+fn restriction(scene: Scene, who: Size, vehicle: Vehicle, manoeuvre: Manoeuvre) -> Refusal? {
+  kind = scene.drivers[who].kind
+  at = vehicle.at else {
+    return match manoeuvre {
+      :ahead => none
+      :wait => :must_keep_moving
+      :fast | :lane | :exit | :stall => :not_on_roundabout
+    }
+  }
+
+  space = scene.road.spaces[at]
+  is_resting = kind == :tractor and vehicle.may_pause
+  match manoeuvre {
+    :fast | :lane | :exit | :stall if not space.is_on_roundabout() => :not_on_roundabout
+    :fast | :lane if not kind.is_nimble => :too_heavy
+    :lane if space.beside is none => :no_other_lane
+    :exit if space.exit is none => :no_exit_here
+    :exit if space.exit is some(exit) and scene.routes[who].distances[exit] is none => :wrong_exit
+    :ahead | :exit if is_resting => :must_rest
+    :wait if not (vehicle.may_pause or space.place is :entrance(_, _)) => :must_keep_moving
+    :stall if kind != :learner => :not_a_learner
+    :stall if vehicle.stalls == 0 => :battery_flat
+    :stall if space.exit is not none => :would_block_exit
+    else => none
+  }
+}
+
+// Applies the rules about other vehicles.
+fn hazard(scene: Scene, position: Position, who: Size, manoeuvre: Manoeuvre) -> Refusal? {
+  from = position.vehicles[who].at
+  way = course(scene, who, from, manoeuvre)
+  to = try way.to
+  if way.via is some(via) and position.occupant(via) is some(other) { return :occupied(other) }
+  if position.occupant(to) is some(other) { return :occupied(other) }
+
+  priority = scene.road.spaces[try from].gives_way_to
+  if priority is some(space) and position.occupant(space) is some(other) {
+    return :must_give_way(other)
+  }
+
+  is_pulling_in = priority is not none or manoeuvre == :lane
+  for other, vehicle in position.vehicles {
+    if other == who { continue }
+    if is_pulling_in and has_signalled_for(scene, other, vehicle, to) {
+      return :must_leave_room(other)
+    }
+
+    if vehicle.at is some(at)
+        and scene.road.spaces[at].beside is some(beside)
+        and way.uses(beside) {
+      kind = scene.drivers[other].kind
+      if kind == :hearse { return :would_pass_hearse(other) }
+      if kind == :learner and scene.drivers[who].kind == :bus { return :must_leave_room(other) }
+    }
+  }
+
+  none
+}
+
+fn has_signalled_for(scene: Scene, who: Size, vehicle: Vehicle, space: SpaceId) -> Bool {
+  vehicle.signal is some(signal) and course(scene, who, vehicle.at, signal).uses(space)
+}
