@@ -44,6 +44,35 @@ pub fn course(scene: Scene, who: Size, from: SpaceId?, manoeuvre: Manoeuvre) -> 
 
 // Returns why the vehicle may not make this manoeuvre now, or none if it may.
 pub fn refusal(scene: Scene, position: Position, who: Size, manoeuvre: Manoeuvre) -> Refusal? {
+  // No move that's allowed drives into or through a vehicle.
+  claim if result is none {
+    way = course(scene, who, position.vehicles[who].at, manoeuvre)
+    every other in position.vehicles {
+      not (way.to is some(to) and other.fills(to))
+        and not (way.to is not none and way.via is some(via) and other.fills(via))
+    }
+  }
+
+  // Nobody joins a roundabout in front of a vehicle that's about to pass the entrance.
+  claim if result is none and manoeuvre == :ahead and position.vehicles[who].at is some(at) {
+    space = scene.road.spaces[at]
+    if space.ahead is not none and space.gives_way_to is some(priority) {
+      every other in position.vehicles { not other.fills(priority) }
+    }
+  }
+
+  // A learner does what it signalled. If something prevents that, it goes ahead, or failing that
+  // waits.
+  claim if position.vehicles[who].signal is some(signal) {
+    if obstacle(scene, position, who, signal) is none {
+      (result is none) == (manoeuvre == signal)
+    } else if obstacle(scene, position, who, :ahead) is none {
+      (result is none) == (manoeuvre == :ahead)
+    } else {
+      (result is none) == (manoeuvre == :wait)
+    }
+  }
+
   vehicle = position.vehicles[who]
   if manoeuvre == :wait and is_stuck(scene, position, who) { return none }
   if obstacle(scene, position, who, manoeuvre) is some(reason) { return reason }
@@ -155,4 +184,14 @@ fn hazard(scene: Scene, position: Position, who: Size, manoeuvre: Manoeuvre) -> 
 
 fn has_signalled_for(scene: Scene, who: Size, vehicle: Vehicle, space: SpaceId) -> Bool {
   vehicle.signal is some(signal) and course(scene, who, vehicle.at, signal).uses(space)
+}
+
+// The rules never leave a vehicle with nothing that it may do.
+pub proof fn there_is_always_a_move(scene: Scene, position: Position, who: Size) {
+  claim refusal(scene, position, who, :ahead) is none
+    or refusal(scene, position, who, :fast) is none
+    or refusal(scene, position, who, :lane) is none
+    or refusal(scene, position, who, :exit) is none
+    or refusal(scene, position, who, :wait) is none
+    or refusal(scene, position, who, :stall) is none
 }

@@ -7,9 +7,7 @@ type Trial { scene: Scene, position: Position }
 // The player has signalled, and the traffic hasn't moved yet.
 fn trial(drivers: [Driver], signal: Manoeuvre = :ahead) -> Trial {
   scene = circle(drivers)
-  var position = Position.at_start_of(scene)
-  if signal_refusal(scene, you, position.vehicles[you], signal) is not none { panic("bad signal") }
-  position.signal(scene, you, signal)
+  position = Position.at_start_of(scene).with_signal(scene, you, signal) else panic("a bad signal")
   Trial { scene, position }
 }
 
@@ -22,8 +20,7 @@ fn Trial.allowed(self, who: Size) -> List<Manoeuvre> {
 }
 
 fn Trial.make(edit self, who: Size, manoeuvre: Manoeuvre) {
-  if refusal(@scene, @position, who, manoeuvre) is not none { panic("an illegal move") }
-  @position.make(@scene, who, manoeuvre)
+  @position = @position.after(@scene, who, manoeuvre) else panic("an illegal move")
 }
 
 fn signal_from(start: Place, signal: Manoeuvre, stalls: u8 = 1) -> Refusal? {

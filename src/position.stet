@@ -59,22 +59,38 @@ pub fn Position.occupant(self, space: SpaceId) -> Size? {
   @vehicles.find_where(vehicle => vehicle.fills(space))
 }
 
-pub fn Position.signal(edit self, scene: Scene, who: Size, manoeuvre: Manoeuvre) {
-  proved require who < @vehicles.size
-  proved require signal_refusal(scene, who, @vehicles[who], manoeuvre) is none
+// Returns the position once a learner has given this signal, or none if the rules refuse it.
+pub fn Position.with_signal(self, scene: Scene, who: Size, signal: Manoeuvre) -> Position? {
+  claim (result is none) == (signal_refusal(scene, who, @vehicles[who], signal) is not none)
+  claim if result is some(next) {
+    next.vehicles[who] == Vehicle { ..@vehicles[who], signal } and next.differs_only_in(who, self)
+  }
 
-  @vehicles[who].signal = manoeuvre
+  if signal_refusal(scene, who, @vehicles[who], signal) is not none { return none }
+  var next = self
+  next.vehicles[who].signal = signal
+  next
 }
 
-// This is the only way to move a vehicle, so every caller has to prove that the rules allow it.
-pub fn Position.make(edit self, scene: Scene, who: Size, manoeuvre: Manoeuvre) {
-  proved require who < @vehicles.size
-  proved require refusal(scene, self, who, manoeuvre) is none
+// Returns the position after this move, or none if the rules refuse it. Nothing else moves a
+// vehicle.
+pub fn Position.after(self, scene: Scene, who: Size, manoeuvre: Manoeuvre) -> Position? {
+  claim (result is none) == (refusal(scene, self, who, manoeuvre) is not none)
+  claim if result is some(next) { next.differs_only_in(who, self) }
 
-  @vehicles[who] = @vehicles[who].after(scene, who, manoeuvre)
+  if refusal(scene, self, who, manoeuvre) is not none { return none }
+  var next = self
+  next.vehicles[who] = @vehicles[who].after(scene, who, manoeuvre)
+  next
 }
 
-pub fn Vehicle.after(self, scene: Scene, who: Size, manoeuvre: Manoeuvre) -> Vehicle {
+spec fn Position.differs_only_in(self, who: Int, before: Position) -> Bool {
+  @vehicles.size == before.vehicles.size and every other in 0..@vehicles.size {
+    other == who or @vehicles[other] == before.vehicles[other]
+  }
+}
+
+fn Vehicle.after(self, scene: Scene, who: Size, manoeuvre: Manoeuvre) -> Vehicle {
   stalls = if manoeuvre == :stall { @stalls - 1 } else { @stalls }
   if manoeuvre is :wait | :stall {
     // A bus whose front is off the board is no longer held up by anything on it.
