@@ -130,13 +130,14 @@ pub fn Road.two_ahead(self, from: SpaceId) -> SpaceId? { @spaces[try @spaces[fro
 // A change of lane also goes one space forward.
 pub fn Road.across(self, from: SpaceId) -> SpaceId? { @spaces[try @spaces[from].beside].ahead }
 
-// Returns the number of single steps from each space to the goal. It's none for the other exits.
-pub fn Road.distances_to(self, goal: SpaceId) -> List<Int?> {
+// Returns the number of moves from each space to the goal. It's none for the other exits.
+pub fn Road.distances_to(self, goal: SpaceId, may_go_fast: Bool = false) -> List<Int?> {
   var distances = List<Int?>.filled(@spaces.size, none)
   distances[goal] = 0
   for distance in 0..@spaces.size {
     for id, space in @spaces {
-      steps = [space.ahead, space.exit, @across(u8(id))]
+      fast = if may_go_fast and space.is_on_roundabout() { @two_ahead(u8(id)) } else { none }
+      steps = [space.ahead, space.exit, @across(u8(id)), fast]
       is_next = steps.any(step => step is some(to) and distances[to] == distance)
       if is_next and distances[id] is none { distances[id] = distance + 1 }
     }

@@ -48,4 +48,7 @@ test "distances follow the shortest way" {
   expect distances[road.id_of(:inner(1, 2))] == 9
   expect distances[road.id_of(:entrance(0, :north))] == 8
   expect distances[road.id_of(:exit(0, :north))] is none
+
+  hurried = road.distances_to(road.id_of(:exit(1, :east)), may_go_fast: true)
+  expect hurried[road.id_of(:inner(1, 2))] == 6
 }
