@@ -1,0 +1,75 @@
+import ./board
+import ./highway_code
+import ./position { Manoeuvre, Position }
+import ./scene { you }
+import ./search { Search }
+import ./turn { has_left, legal_moves, your_move }
+
+// A separate prototype of the rules, which the lessons were designed with, gave these numbers.
+const turns_needed: List<Int> = [7, 8, 12, 8, 15, 13, 16, 10]
+
+// Lists every position that the traffic could leave you in, after this signal.
+fn outcomes(scene: Scene, position: Position, signal: Manoeuvre) -> List<Position> {
+  signalled = position.with_signal(scene, you, signal) else panic("the signal is legal")
+  var positions: List<Position> = [signalled]
+  for who in 1..scene.drivers.size {
+    positions = positions.flat_map(from => legal_moves(scene, from, who).map(move => move.after))
+  }
+
+  expect not positions.is_empty()
+  positions.map(last => your_move(scene, last).after)
+}
+
+// The search only proposes your signals here. Every legal reply is then played out, so this doesn't
+// depend on the search being right.
+test "every lesson can be won on its fuel, whatever the traffic does" {
+  set_time_limit(120s)
+  index = each(0..lessons.size)
+  attempt = lessons[index].begin()
+  scene = attempt.search.scene
+  var search = Search.new(scene), still_there = Set.of([attempt.start.position]), turns = 0
+  while not still_there.is_empty() {
+    var next = Set<Position>()
+    for position in still_there {
+      advice = search.advice(position, lessons[index].fuel - turns) else panic("there's no way out")
+      next.extend(
+        outcomes(scene, position, advice.signal).filter(after => not has_left(scene, after))
+      )
+    }
+
+    still_there = next
+    turns += 1
+  }
+
+  expect turns <= lessons[index].fuel
+  expect turns == turns_needed[index]
+}
+
+// Gives the signal that would get nearest to the exit if the road were empty.
+fn obvious_signal(attempt: Drive) -> Manoeuvre {
+  scene = attempt.search.scene
+  position = attempt.now().position
+  signals = [Manoeuvre.exit, :lane, :ahead].filter(
+    signal => position.with_signal(scene, you, signal) is not none
+  )
+  signals.min_by(signal => {
+    to = highway_code.course(scene, you, position.vehicles[you].at, signal).to
+      else panic("it moves")
+    scene.routes[you].distances[to] else panic("it's no wrong exit")
+  }) else panic("you can always signal ahead")
+}
+
+test "simply driving to the exit never works" {
+  set_time_limit(120s)
+  var attempt = lessons[each(0..lessons.size)].begin()
+  while not attempt.is_over() { _ = attempt.signal(obvious_signal(attempt)) }
+  expect not attempt.is_won()
+}
+
+test "each board fits the terminal, and each vehicle has its own letter" {
+  attempt = lessons[each(0..lessons.size)].begin()
+  scene = attempt.search.scene
+  expect board.draw(scene, attempt.start.position).all(line => line.size < 80)
+  letters = List.filled_by(scene.drivers.size, who => board.symbol(scene, who))
+  expect Set.of(letters).size == letters.size and not letters.has('O') and not letters.has('V')
+}
