@@ -1,0 +1,43 @@
+// Reads what the player typed.
+import ./position { Manoeuvre }
+
+pub type Command =
+  | signals(List<Manoeuvre>)
+  | lesson(Int)
+  | lessons
+  | next
+  | retry
+  | look
+  | rules
+  | help
+  | quit
+
+pub fn parse(line: Str) -> Command? {
+  lowered = line.lower_ascii()
+  words = lowered.words().list()
+  match words {
+    [] | ["look"] => :look
+    ["lesson", number] => :lesson(try number.to_int())
+    ["lessons"] | ["lesson"] => :lessons
+    ["next"] => :next
+    ["retry"] => :retry
+    ["rules"] => :rules
+    ["help"] | ["?"] => :help
+    ["quit"] | ["q"] => :quit
+    else => {
+      signals = words.filter_map(parse_signal)
+      if signals.size == words.size { :signals(signals) } else { none }
+    }
+  }
+}
+
+// A signal is its name or its first letter.
+fn parse_signal(word: Str) -> Manoeuvre? {
+  Manoeuvre.all.first_where(signal => word == signal.name or word == signal.name.first_bytes(1))
+}
+
+expect parse("  A fast\tE ") == :signals([:ahead, :fast, :exit])
+expect parse("lesson 3") == :lesson(3)
+expect parse("") == :look
+expect parse("ahead reverse") is none
+expect parse("lesson three") is none

@@ -1,0 +1,151 @@
+// The conversation: a line in, and a page out.
+import ./board
+import ./command { Command }
+import ./dashboard
+import ./debrief
+import ./drive { Drive }
+import ./lessons { lessons }
+import ./narration
+import ./page { Page }
+import ./position { Manoeuvre }
+import ./rule_book { Rule, explain }
+import ./scene { you }
+
+const help: List<Text> = [
+  "You are @. Leave by the *STARRED* exit before the fuel runs out. Each turn you",
+  "signal, the traffic moves, and then you do as you signalled, if you still can.",
+  "",
+  "Signals (a first letter will do, and so will several in a line, as in 'f f e'):",
+  "  ahead     one space clockwise, or onto the roundabout",
+  "  fast      two spaces",
+  "  lane      one space forward, into the other lane",
+  "  exit      off the roundabout, from a # space",
+  "  wait      stay where you are, at an entrance or on a crossing",
+  "  stall     stay where you are, on a roundabout",
+  "",
+  "Other commands:",
+  "  rules     the ten rules that everyone obeys",
+  "  look      the board again",
+  "  retry     this lesson from the start",
+  "  next      the next lesson",
+  "  lessons   list the lessons, and 'lesson 3' to go to one",
+  "  quit      leave the game, which is easier",
+]
+
+// `index` says which lesson is being driven.
+pub type Session { index: Size, attempt: Drive, pub readonly has_quit: Bool = false }
+
+pub fn Session.new(index: Size) -> Session { Session { index, attempt: lessons[index].begin() } }
+
+pub fn Session.greet(self) -> Page {
+  var output = Page {}
+  output.show(["TAKE THE NEXT EXIT", ""])
+  output.show(help.first_items(2))
+  output.say("Type 'help' for the signals, and 'rules' for the rules.")
+  @brief(edit output)
+  @prompt(edit output)
+  output
+}
+
+pub fn Session.respond(edit self, line: Str) -> Page {
+  var output = Page {}
+  match command.parse(line) {
+    some(order) => @obey(order, edit output)
+    none => output.say(`"That is not a recognised signal." Type 'help' for those that are.`)
+  }
+
+  if not @has_quit { @prompt(edit output) }
+  output
+}
+
+fn Session.obey(edit self, order: Command, edit output: Page) {
+  match order {
+    :signals(signals) => @drive(signals, edit output)
+    :lesson(number) if 1 <= number <= lessons.size => @begin(number - 1, edit output)
+    :lesson(_) => output.say("The lessons are numbered from 1 to {lessons.size}.")
+    :lessons => for index, lesson in lessons { output.say(lesson.title, label: "  {index + 1}. ") }
+    :next if @index + 1 < lessons.size => @begin(@index + 1, edit output)
+    :next => output.say(`"There are no more lessons. There is only driving."`)
+    :retry => {
+      @attempt.restart()
+      @brief(edit output)
+    }
+    :look => @look(edit output)
+    :rules => for rule in Rule.all {
+      output.say(rule.wording(), "{"{rule.number()}".pad_start(2)}. ")
+    }
+    :help => output.show(help + ["", board.key])
+    :quit => {
+      @has_quit = true
+      output.say(`"Same time next week."`)
+    }
+  }
+}
+
+fn Session.begin(edit self, index: Size, edit output: Page) {
+  self = Session.new(index)
+  @brief(edit output)
+}
+
+// Plays the signals in order, and stops at the first that doesn't go as signalled.
+fn Session.drive(edit self, signals: [Manoeuvre], edit output: Page) {
+  if @attempt.is_over() { return output.say("This lesson is over.") }
+
+  var used = 0
+  turns_before = @attempt.turns.size
+  for signal in signals {
+    used += 1
+    if not @take_turn(signal, edit output) or @attempt.is_over() { break }
+  }
+
+  if used < signals.size { output.say("The rest of your signals are set aside.") }
+  if @attempt.turns.size > turns_before { @look(edit output) }
+  if @attempt.is_over() { @conclude(edit output) }
+}
+
+// Returns true if you did what you signalled.
+fn Session.take_turn(edit self, signal: Manoeuvre, edit output: Page) -> Bool {
+  output.gap()
+  played = @attempt.signal(signal) catch reason {
+    output.say("You can't signal {signal.name}: {explain(@attempt.search.scene, you, reason)}.")
+    return false
+  }
+
+  for line in narration.tell(@attempt.search.scene, played) { output.say(line) }
+  played.yours.manoeuvre == signal
+}
+
+fn Session.conclude(edit self, edit output: Page) {
+  output.gap()
+  lap = @attempt.now().lap()
+  if @attempt.is_won() {
+    output.say("You have left, on lap {lap}. Nobody could legally prevent it.")
+  } else {
+    output.say("The fuel runs out on lap {lap}. The traffic goes carefully round you.")
+  }
+
+  output.say("The instructor consults the clipboard.")
+  output.say("\"{debrief.assess(edit @attempt).join(" ")}\"")
+}
+
+fn Session.brief(self, edit output: Page) {
+  lesson = lessons[@index]
+  output.show(["", "Lesson {@index + 1} of {lessons.size}: {lesson.title}", ""])
+  output.say(lesson.briefing)
+  @look(edit output)
+  output.show(["", board.key])
+}
+
+fn Session.look(self, edit output: Page) {
+  output.gap()
+  output.show(dashboard.draw(@attempt.search.scene, @attempt.now()))
+}
+
+fn Session.prompt(self, edit output: Page) {
+  output.gap()
+  if @attempt.is_over() {
+    output.say("What now? (next, retry, lessons, quit)")
+  } else {
+    output.say(dashboard.prompt(@attempt.search.scene, @attempt.now()))
+  }
+}
