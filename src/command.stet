@@ -7,6 +7,10 @@ pub type Command =
   | lessons
   | next
   | retry
+  | undo
+  | give_up
+  | hint
+  | why
   | look
   | rules
   | help
@@ -21,6 +25,10 @@ pub fn parse(line: Str) -> Command? {
     ["lessons"] | ["lesson"] => :lessons
     ["next"] => :next
     ["retry"] => :retry
+    ["undo"] | ["u"] => :undo
+    ["give", "up"] => :give_up
+    ["hint"] => :hint
+    ["why"] => :why
     ["rules"] => :rules
     ["help"] | ["?"] => :help
     ["quit"] | ["q"] => :quit

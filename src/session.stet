@@ -25,7 +25,11 @@ const help: List<Text> = [
   "",
   "Other commands:",
   "  rules     the ten rules that everyone obeys",
+  "  why       what each driver could and couldn't have done last turn",
+  "  hint      ask the instructor",
   "  look      the board again",
+  "  undo      take back a turn",
+  "  give up   end the lesson, and hear how it went",
   "  retry     this lesson from the start",
   "  next      the next lesson",
   "  lessons   list the lessons, and 'lesson 3' to go to one",
@@ -33,9 +37,16 @@ const help: List<Text> = [
 ]
 
 // `index` says which lesson is being driven.
-pub type Session { index: Size, attempt: Drive, pub readonly has_quit: Bool = false }
+pub type Session {
+  index: Size,
+  attempt: Drive,
+  has_given_up: Bool = false,
+  pub readonly has_quit: Bool = false,
+}
 
 pub fn Session.new(index: Size) -> Session { Session { index, attempt: lessons[index].begin() } }
+
+fn Session.is_over(self) -> Bool { @has_given_up or @attempt.is_over() }
 
 pub fn Session.greet(self) -> Page {
   var output = Page {}
@@ -60,6 +71,7 @@ pub fn Session.respond(edit self, line: Str) -> Page {
 
 fn Session.obey(edit self, order: Command, edit output: Page) {
   match order {
+    :signals(_) | :hint | :give_up if @is_over() => output.say("This lesson is over.")
     :signals(signals) => @drive(signals, edit output)
     :lesson(number) if 1 <= number <= lessons.size => @begin(number - 1, edit output)
     :lesson(_) => output.say("The lessons are numbered from 1 to {lessons.size}.")
@@ -68,7 +80,18 @@ fn Session.obey(edit self, order: Command, edit output: Page) {
     :next => output.say(`"There are no more lessons. There is only driving."`)
     :retry => {
       @attempt.restart()
+      @has_given_up = false
       @brief(edit output)
+    }
+    :undo => @undo(edit output)
+    :give_up => {
+      @has_given_up = true
+      @conclude(edit output)
+    }
+    :hint => @hint(edit output)
+    :why => match @attempt.turns.last() {
+      some(played) => output.show(narration.verdicts(@attempt.search.scene, played))
+      none => output.say("Nobody has moved yet.")
     }
     :look => @look(edit output)
     :rules => for rule in Rule.all {
@@ -89,8 +112,6 @@ fn Session.begin(edit self, index: Size, edit output: Page) {
 
 // Plays the signals in order, and stops at the first that doesn't go as signalled.
 fn Session.drive(edit self, signals: [Manoeuvre], edit output: Page) {
-  if @attempt.is_over() { return output.say("This lesson is over.") }
-
   var used = 0
   turns_before = @attempt.turns.size
   for signal in signals {
@@ -115,11 +136,34 @@ fn Session.take_turn(edit self, signal: Manoeuvre, edit output: Page) -> Bool {
   played.yours.manoeuvre == signal
 }
 
+fn Session.undo(edit self, edit output: Page) {
+  if @has_given_up {
+    @has_given_up = false
+  } else if not @attempt.undo() {
+    return output.say("There's nothing to take back.")
+  }
+
+  output.say(`"We'll say that didn't happen."`)
+  @look(edit output)
+}
+
+fn Session.hint(edit self, edit output: Page) {
+  now = @attempt.now()
+  advice = @attempt.search.advice(now.position, now.fuel) else return output.say(
+    `"There is no way out from here, on this fuel." Try 'undo' or 'give up'.`
+  )
+
+  turns = advice.turns.with_noun("turn", "turns")
+  output.say("\"I would signal {advice.signal.name}. We could be out in {turns}.\"")
+}
+
 fn Session.conclude(edit self, edit output: Page) {
   output.gap()
   lap = @attempt.now().lap()
   if @attempt.is_won() {
     output.say("You have left, on lap {lap}. Nobody could legally prevent it.")
+  } else if @has_given_up {
+    output.say("You put on the hazard lights, on lap {lap}.")
   } else {
     output.say("The fuel runs out on lap {lap}. The traffic goes carefully round you.")
   }
@@ -143,8 +187,8 @@ fn Session.look(self, edit output: Page) {
 
 fn Session.prompt(self, edit output: Page) {
   output.gap()
-  if @attempt.is_over() {
-    output.say("What now? (next, retry, lessons, quit)")
+  if @is_over() {
+    output.say("What now? (next, retry, undo, why, lessons, quit)")
   } else {
     output.say(dashboard.prompt(@attempt.search.scene, @attempt.now()))
   }

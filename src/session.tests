@@ -42,3 +42,47 @@ test "there's no lesson before the first or after the last" {
 test "the rules and the help fit the terminal" {
   expect answer(1, [each("rules", "help", "lessons")]).all(line => line.size < 80)
 }
+
+test "a hint gives the next signal, or says that there's no way out" {
+  expect answer(1, ["a a", "hint"])[0] == `"I would signal fast. We could be out in 5 turns."`
+  expect answer(1, ["a ".repeat(23), "hint"])[0].contains("no way out")
+}
+
+test "undo takes back a turn, or giving up" {
+  expect answer(1, ["undo"])[0] == "There's nothing to take back."
+  expect answer(1, ["a a", "undo"]).last() == "Lap 12, fuel 23. Your signal? (ahead, fast)"
+  expect answer(1, ["a", "give up", "undo"]).last() == "Lap 12, fuel 23. Your signal? (ahead, fast)"
+}
+
+test "giving up ends the lesson with an assessment" {
+  expect answer(1, ["a a a", "give up"])
+    .join(" ")
+    .contains(
+      `"You could have left on lap 13. On turn 3 you signalled ahead. The signal was fast."`
+    )
+  expect answer(1, ["give up", each("a", "hint", "give up")])[0] == "This lesson is over."
+}
+
+test "why shows that the block was illegal" {
+  expect answer(1, ["why"])[0] == "Nobody has moved yet."
+  expect answer(1, ["a a f f f", "why"]).has("  ahead  no, it must give way to you (rule 5)")
+}
+
+type Typed = signal(Manoeuvre) | undo | hint | why | retry | give_up
+
+test "whatever is typed, the answer fits the terminal and ends with a question" (
+  typed: List<Typed>,
+) {
+  var game = Session.new(each(1, 3))
+  for entry in typed {
+    line: Text = match entry {
+      :signal(signal) => signal.name
+      :give_up => "give up"
+      :undo | :hint | :why | :retry => "{entry}".trim_prefix(":")
+    }
+
+    lines = game.respond(line).lines
+    expect lines.all(row => row.size < 80 and not row.contains("not a recognised"))
+    expect lines[lines.size - 1].contains("? (")
+  }
+}
