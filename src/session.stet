@@ -10,6 +10,7 @@ import ./page { Page }
 import ./position { Manoeuvre }
 import ./rule_book { Rule, explain }
 import ./scene { you }
+import ./small_talk
 
 const help: List<Text> = [
   "You are @. Leave by the *STARRED* exit before the fuel runs out. Each turn you",
@@ -133,6 +134,10 @@ fn Session.take_turn(edit self, signal: Manoeuvre, edit output: Page) -> Bool {
   }
 
   for line in narration.tell(@attempt.search.scene, played) { output.say(line) }
+  if not @attempt.is_over() and small_talk.remark(played, @index) is some(remark) {
+    output.say("\"{remark}\"")
+  }
+
   played.yours.manoeuvre == signal
 }
 

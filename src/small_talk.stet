@@ -1,0 +1,48 @@
+// What the instructor says to pass the time.
+import ./drive { Turn }
+
+const low_fuel = 4
+
+const on_a_new_lap: List<Text> = [
+  "That was our exit, a while back. It will come round again.",
+  "My wife and I met on a gyratory. Neither of us could get off.",
+  "You are getting very good at this part.",
+  "The begonias were not out when we arrived.",
+  "I have a flask. It is not for sharing, but I have it.",
+  "In France they go round the other way. I am told it is no help.",
+  "Nobody here has done anything wrong. I want you to remember that.",
+  "That man at the bus stop has started nodding to us.",
+  "I charge by the hour. I mention it only as a fact.",
+  "I had a pupil who left on the first lap. I don't know what became of her.",
+  "The left-hand tyres are doing most of the work.",
+  "We have now been here long enough to register with a doctor.",
+  "I was going to be a marine biologist.",
+]
+
+const on_a_blocked_exit: List<Text> = [
+  "Beautifully observed. Not by you.",
+  "That was perfectly legal. I checked.",
+  "Never mind. It was a very clear signal.",
+  "You could learn a lot from that driver.",
+  "We'll take the next one.",
+]
+
+const on_a_stall: List<Text> = [
+  "Handbrake. Neutral. Dignity.",
+  "That is the most controlled thing you have done.",
+  "I shall put that down as tactics.",
+]
+
+// Returns a remark if the turn calls for one. `lesson` varies the choice.
+pub fn remark(played: Turn, lesson: Size) -> Text? {
+  if played.signal == :stall { return pick(on_a_stall, lesson) }
+  if played.signal == :exit and played.yours.manoeuvre != :exit {
+    return pick(on_a_blocked_exit, lesson + played.after.lap())
+  }
+
+  if played.after.fuel == low_fuel { return "That light is the fuel. It is not a reward." }
+  if played.after.lap() == played.before.lap() { return none }
+  pick(on_a_new_lap, 3 * lesson + played.after.lap())
+}
+
+fn pick(remarks: [Text], number: Int) -> Text { remarks[number % remarks.size] }
