@@ -18,7 +18,9 @@ fn legend(scene: Scene, who: Size, vehicle: Vehicle) -> Text {
     if who == you { "for {driver.to}" } else { "{driver.from} to {driver.to}" },
   ]
   if vehicle.at is none { notes.push("away") }
-  if vehicle.may_pause {
+
+  // A learner's signal, or your prompt, says more than this would.
+  if vehicle.may_pause and driver.kind != :learner {
     notes.push(if driver.kind == :tractor { "must rest" } else { "may wait" })
   }
 

@@ -143,4 +143,33 @@ pub const lessons: List<Lesson> = [
     ],
     fuel: 20,
   },
+  Lesson {
+    title: "The Magic Roundabout",
+    briefing: `"Five roundabouts. They won an award. You may go by the north or by the east, and there is somebody waiting on each. That is Keith again. After this one I retire, wherever we are."`,
+    roundabouts: [
+      Roundabout { roads: [(:north, "Crematorium"), (:west, "Ward")] },
+      Roundabout { column: 1, has_inner_lane: true },
+      Roundabout {
+        column: 2,
+        roads: [(:north, "Test Centre"), (:east, "Home"), (:south, "Piggery")],
+      },
+      Roundabout { row: 1, roads: [(:west, "Work")] },
+      Roundabout { column: 1, row: 1, roads: [(:east, "Stadium"), (:south, "Bus Station")] },
+    ],
+    drivers: [
+      pupil("Work", "Home", :outer(3, 7), stalls: 1),
+      Driver { name: "hearse", kind: :hearse, from: "Ward", to: "Crematorium" },
+      Driver { name: "tractor", kind: :tractor, from: "Piggery", to: "Home", start: :outer(2, 5) },
+      Driver { name: "bus", kind: :bus, from: "Bus Station", to: "Stadium" },
+      Driver {
+        name: "learner",
+        kind: :learner,
+        from: "Test Centre",
+        to: "Home",
+        start: :outer(2, 1),
+        stalls: 1,
+      },
+    ],
+    fuel: 36,
+  },
 ]

@@ -6,7 +6,7 @@ import ./search { Search }
 import ./turn { has_left, legal_moves, your_move }
 
 // A separate prototype of the rules, which the lessons were designed with, gave these numbers.
-const turns_needed: List<Int> = [7, 8, 12, 8, 15, 13, 16, 10]
+const turns_needed: List<Int> = [7, 8, 12, 8, 15, 13, 16, 10, 22]
 
 // Lists every position that the traffic could leave you in, after this signal.
 fn outcomes(scene: Scene, position: Position, signal: Manoeuvre) -> List<Position> {

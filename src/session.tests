@@ -86,3 +86,16 @@ test "whatever is typed, the answer fits the terminal and ends with a question" 
     expect lines[lines.size - 1].contains("? (")
   }
 }
+
+test "following the hints wins each lesson, on pages that fit the terminal" {
+  set_time_limit(120s)
+  var game = Session.new(each(0..lessons.size)), lines = game.greet().lines
+  while not game.is_over() {
+    hint = game.respond("hint").lines[0]
+    signal = hint.trim_prefix(`"I would signal `).cut('.').0
+    lines.append(game.respond(signal).lines)
+    lines.append(game.respond("why").lines)
+  }
+
+  expect game.attempt.is_won() and lines.all(line => line.size < 80)
+}
