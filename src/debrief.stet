@@ -53,14 +53,15 @@ fn Slip.correction(self) -> Text {
 
 // Returns the instructor's remarks, of which the first names the lap.
 pub fn assess(edit attempt: Drive) -> List<Text> {
-  best = quickest_way(edit attempt.search, attempt.start) else panic("every lesson can be won")
   found = slips(edit attempt.search, attempt.turns)
   end = attempt.now()
   first = found.first() else {
-    verdict = if attempt.is_won() { "You did." } else { "You had so far done nothing wrong." }
-    return ["You could have left on lap {best.lap}. {verdict}"]
+    if attempt.is_won() { return ["You could have left on lap {end.lap()}. You did."] }
+    way = quickest_way(edit attempt.search, end) else panic("every lesson can be won")
+    return ["You could have left on lap {way.lap}. You had so far done nothing wrong."]
   }
 
+  best = first.instead
   if attempt.is_won() and end.lap() <= best.lap {
     delay = (best.fuel_left - end.fuel).with_noun("turn", "turns")
     return ["You could have left on lap {end.lap()}. You did, {delay} late.", first.correction()]
