@@ -34,7 +34,7 @@ fn pupil(from: Str, to: Str, start: Place, stalls: u8) -> Driver {
 pub const lessons: List<Lesson> = [
   Lesson {
     title: "The Village Circle",
-    briefing: `"Take the second exit when it's safe," says the instructor. That was eleven laps ago. Each time, the Micra has pulled out just ahead of you and stopped on the crossing. It may not pull into a space that you've signalled for, so consider going fast past the Farm.`,
+    briefing: `"Take the second exit when it's safe," says the instructor. That was eleven laps ago. Each time, the Micra has pulled out of the Farm just ahead of you, taken your exit and stopped on the crossing. But it takes a while to get back, and it has to give way if you're there first.`,
     roundabouts: [crossroads(["Church", "Home", "Pond", "Farm"], has_inner_lane: false)],
     drivers: [
       pupil("Farm", "Home", :outer(0, 0), stalls: 0),

@@ -99,3 +99,12 @@ test "following the hints wins each lesson, on pages that fit the terminal" {
 
   expect game.attempt.is_won() and lines.all(line => line.size < 80)
 }
+
+test "in lesson 4, a stall pins the bus where it shuts an entrance" {
+  expect answer(4, ["f a a f f", "stall"])[1..4] == [
+    "You signal stall.",
+    "The bus waits: it must leave you room (rule 6).",
+    "The Cortina waits: it must give way to the bus (rule 5).",
+  ]
+  expect answer(4, ["f a a f f", "stall lane exit"]).has(`"You could have left on lap 2. You did."`)
+}
