@@ -13,3 +13,17 @@
 4. I do what I signalled, and if I can't, I'm told which rule stopped me.
 5. The traffic never lets me out sooner than it has to.
 6. When the instructor says that I could have left on some lap, I really could have.
+
+## Other rules that a player would notice
+- The rules of the road are the ten that the `rules` command prints.
+- A signal that could never be legal from where you are is refused at once, and costs nothing. One
+  that the traffic blocks costs the turn.
+- Every turn burns one unit of fuel, even a wait or a stall. Leaving on the last unit is a win.
+- A lap is eight spaces driven on any roundabouts. Lesson 1 starts on lap 12, and the rest on lap 1.
+- Several signals on one line stop at the first that's refused or blocked. A blank line shows the
+  board.
+- The traffic has no randomness, so the same signals always get the same replies.
+- The assessment names the first signal that cost you time, and the last chance if you threw one
+  away. It only counts turns that weren't taken back, and ignores hints.
+- Every lesson is open from the start, and nothing is saved.
+- The end of the input quits, with exit code 0.
