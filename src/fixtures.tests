@@ -1,6 +1,7 @@
-// Small scenes for the tests to share.
-import ./road { Place, Roundabout }
-import ./scene { Driver, Kind, Scene }
+// Scenes for the tests to share.
+import random
+import ./road { Place, Road, Roundabout }
+import ./scene { Driver, Kind, Scene, you }
 
 // One roundabout with two lanes, whose roads are named N, E, S and W.
 pub fn circle(drivers: [Driver]) -> Scene {
@@ -24,3 +25,32 @@ pub fn other(kind: Kind, start: Place, to: Str = "E") -> Driver {
 pub fn outer(step: Int) -> Place { :outer(0, step) }
 
 pub fn inner(step: Int) -> Place { :inner(0, step) }
+
+pub fn pick<T: Copy>(edit rng: random.Rng, choices: [T]) -> T { choices[rng.below(choices.size)] }
+
+// Scatters you, and traffic of any kind with any errand, over these roundabouts.
+pub fn scattered(edit rng: random.Rng, roundabouts: [Roundabout], vehicles: Size) -> Scene {
+  roads = roundabouts.flat_map(roundabout => roundabout.roads.map(((_, name)) => name))
+  places = Road.new(roundabouts).spaces.map(space => space.place)
+  var drivers = List<Driver>(), taken = List<Place>()
+  while drivers.size < vehicles {
+    kind = if drivers.size == you { Kind.learner } else { pick(edit rng, Kind.all) }
+    start = pick(edit rng, places)
+    var body: List<Place> = [start]
+    if kind == :bus and start is :outer(index, step) { body.push(:outer(index, (step + 7) % 8)) }
+    if start is :exit(_, _) or (start is :inner(_, _) and not kind.is_nimble) { continue }
+    if body.any(place => taken.has(place)) { continue }
+
+    taken.append(body)
+    drivers.push(Driver {
+      name: "{kind.name} {drivers.size}",
+      kind,
+      from: pick(edit rng, roads),
+      to: pick(edit rng, roads),
+      start,
+      stalls: if kind == :learner { u8(rng.below(3)) } else { 0 },
+    })
+  }
+
+  Scene.new(roundabouts, drivers)
+}

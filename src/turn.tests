@@ -1,5 +1,7 @@
 import random
+import ./fixtures { pick, scattered }
 import ./lessons { lessons }
+import ./referee { Referee }
 import ./road { Place }
 
 fn place_of(scene: Scene, position: Position, who: Size) -> Place? {
@@ -57,4 +59,80 @@ test "whatever everyone chooses, they all drive impeccably" (seed: u64) {
     position = yours.after
     if has_left(scene, position) { break }
   }
+}
+
+// A game of random choices, which the referee follows on its own board.
+type Game { scene: Scene, position: Position, judge: Referee, rng: random.Rng }
+
+fn Game.new(scene: Scene, seed: u64) -> Game {
+  judge = Referee.new(scene.road.roundabouts, scene.drivers)
+  Game { scene, position: Position.at_start_of(scene), judge, rng: random.new(seed) }
+}
+
+fn Game.play(edit self, turns: Size) {
+  for _ in 0..turns {
+    @signal(you)
+    for who in 1..@scene.drivers.size {
+      offered = legal_moves(@scene, @position, who)
+      manoeuvre = @move(who)
+      if @scene.drivers[who].kind == :learner { @signal(who) }
+      expect offered.has(Move { who, manoeuvre, after: @position })
+    }
+
+    yours = your_move(@scene, @position)
+    expect @move(you) == yours.manoeuvre and @position == yours.after
+
+    is_out = @judge.pieces[you].at == @judge.exit_of(@scene.drivers[you])
+    expect has_left(@scene, @position) == is_out
+    if is_out { return }
+  }
+}
+
+fn Game.signal(edit self, who: Size) {
+  legal = Manoeuvre.all.filter(signal => @judge.signal_faults(who, signal).is_empty())
+  for signal in Manoeuvre.all {
+    expect (@position.with_signal(@scene, who, signal) is not none) == legal.has(signal)
+  }
+
+  chosen = pick(edit @rng, legal)
+  @position = @position.with_signal(@scene, who, chosen) else panic("it's legal")
+  @judge.note_signal(who, chosen)
+  @expect_same_boards()
+}
+
+fn Game.move(edit self, who: Size) -> Manoeuvre {
+  legal = Manoeuvre.all.filter(manoeuvre => @judge.faults(who, manoeuvre).is_empty())
+  for manoeuvre in Manoeuvre.all {
+    expect (@position.after(@scene, who, manoeuvre) is not none) == legal.has(manoeuvre)
+  }
+
+  chosen = pick(edit @rng, legal)
+  @position = @position.after(@scene, who, chosen) else panic("it's legal")
+  @judge.note_move(who, chosen)
+  @expect_same_boards()
+  chosen
+}
+
+fn Game.expect_same_boards(self) {
+  for who, piece in @judge.pieces {
+    vehicle = @position.vehicles[who]
+    expect place_of(@scene, @position, who) == piece.at
+    expect vehicle.tail.map(tail => @scene.road.spaces[tail].place) == piece.tail
+    expect vehicle.signal == piece.signal
+    expect Int(vehicle.stalls) == piece.driver.stalls - piece.stalls_made
+  }
+}
+
+test "in each lesson, the referee agrees on what's legal and where it leads" (seed: u64) {
+  lesson = lessons[each(0..lessons.size)]
+  var game = Game.new(Scene.new(lesson.roundabouts, lesson.drivers), seed)
+  game.play(lesson.fuel)
+}
+
+// Vehicles seldom meet on the larger lessons' roads, so this fills them up.
+test "the referee agrees in heavy traffic too" (seed: u64) {
+  roundabouts = lessons[each(0, 2, 4, 8)].roundabouts
+  var rng = random.new(seed)
+  var game = Game.new(scattered(edit rng, roundabouts, 3 + 3 * roundabouts.size), seed)
+  game.play(12)
 }
