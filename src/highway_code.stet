@@ -18,6 +18,7 @@ pub type Refusal =
   | wrong_exit
   | exit_is_due
   | must_keep_moving
+  | must_go_ahead
   | not_a_learner
   | battery_flat
   | would_block_exit
@@ -77,7 +78,10 @@ pub fn refusal(scene: Scene, position: Position, who: Size, manoeuvre: Manoeuvre
   if manoeuvre == :wait and is_stuck(scene, position, who) { return none }
   if obstacle(scene, position, who, manoeuvre) is some(reason) { return reason }
   if is_called_for(scene, who, vehicle, manoeuvre) { return none }
-  if manoeuvre == :ahead and is_thwarted(scene, position, who) { return none }
+  if is_thwarted(scene, position, who) {
+    return if manoeuvre == :ahead { none } else { :must_go_ahead }
+  }
+
   if vehicle.signal is none { :exit_is_due } else { :signalled_otherwise }
 }
 

@@ -123,6 +123,14 @@ test "traffic whose exit is blocked goes round again" {
   expect state.allowed(1) == [:ahead]
 }
 
+// Rules 3 and 8 only bind a driver while the move that they ask for is legal.
+test "once a move is blocked, it's rule 9 that forbids a different one" {
+  blocked = trial([player(inner(5)), other(:car, outer(2)), other(:car, :exit(0, :east))])
+  expect blocked.refusal(1, each(:fast, :lane)) == :must_go_ahead
+  signalled = trial([player(outer(2)), other(:car, :exit(0, :east))], :exit)
+  expect signalled.refusal(you, :fast) == :must_go_ahead
+}
+
 test "the back of a bus leaves an exit one turn after its front" {
   var state = trial([player(inner(5)), other(:bus, outer(2))])
   exit = state.scene.road.id_of(:exit(0, :east))

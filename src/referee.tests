@@ -233,7 +233,7 @@ pub fn Referee.faults(self, who: Size, manoeuvre: Manoeuvre) -> List<Refusal> {
   if asked_for.is_empty() {
     // Rule 9
     if manoeuvre == (if open.has(:ahead) { :ahead } else { :wait }) { return [] }
-    if is_bound { faults.push(:must_keep_moving) }
+    if is_bound { faults.push(:must_go_ahead) }
   } else if is_bound and not asked_for.has(manoeuvre) {
     // Rules 3 and 8
     faults.push(if piece.signal is none { :exit_is_due } else { :signalled_otherwise })

@@ -40,7 +40,7 @@ pub table broken_rule(reason: Refusal) -> Rule {
   :must_leave_room(_)                                  => :room
   :would_pass_hearse(_)                                => :hearse
   :wrong_exit or :exit_is_due                          => :exit
-  :must_keep_moving                                    => :moving
+  :must_keep_moving or :must_go_ahead                  => :moving
   :not_a_learner or :battery_flat or :would_block_exit => :stalling
 }
 
@@ -61,6 +61,7 @@ pub fn explain(scene: Scene, who: Size, reason: Refusal) -> Text {
     :wrong_exit => "this is not {their} exit"
     :exit_is_due => "{they} must head for {their} exit"
     :must_keep_moving => "{they} may not choose to wait here"
+    :must_go_ahead => "once blocked, {they} must go ahead, or failing that wait"
     :not_a_learner => "only learners stall"
     :battery_flat => "the battery has no restart left in it"
     :would_block_exit => "{they} may not stall on a # space"

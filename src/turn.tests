@@ -1,5 +1,6 @@
 import random
 import ./fixtures { pick, scattered }
+import ./highway_code { refusal, signal_refusal }
 import ./lessons { lessons }
 import ./referee { Referee }
 import ./road { Place }
@@ -92,6 +93,9 @@ fn Game.signal(edit self, who: Size) {
   legal = Manoeuvre.all.filter(signal => @judge.signal_faults(who, signal).is_empty())
   for signal in Manoeuvre.all {
     expect (@position.with_signal(@scene, who, signal) is not none) == legal.has(signal)
+    if signal_refusal(@scene, who, @position.vehicles[who], signal) is some(reason) {
+      expect @judge.signal_faults(who, signal).has(reason)
+    }
   }
 
   chosen = pick(edit @rng, legal)
@@ -104,6 +108,9 @@ fn Game.move(edit self, who: Size) -> Manoeuvre {
   legal = Manoeuvre.all.filter(manoeuvre => @judge.faults(who, manoeuvre).is_empty())
   for manoeuvre in Manoeuvre.all {
     expect (@position.after(@scene, who, manoeuvre) is not none) == legal.has(manoeuvre)
+    if refusal(@scene, @position, who, manoeuvre) is some(reason) {
+      expect @judge.faults(who, manoeuvre).has(reason)
+    }
   }
 
   chosen = pick(edit @rng, legal)
@@ -123,7 +130,7 @@ fn Game.expect_same_boards(self) {
   }
 }
 
-test "in each lesson, the referee agrees on what's legal and where it leads" (seed: u64) {
+test "in each lesson, the referee agrees on each verdict, reason and outcome" (seed: u64) {
   lesson = lessons[each(0..lessons.size)]
   var game = Game.new(Scene.new(lesson.roundabouts, lesson.drivers), seed)
   game.play(lesson.fuel)
