@@ -1,4 +1,7 @@
 // The rule book. `refusal` is the only judge of a move, for the player and the traffic alike.
+import ./offences {
+  breaks, destination, is_at_fault, is_blocked, is_obstacle, is_open, signal_breaks, strays,
+}
 import ./position { Manoeuvre, Position, Vehicle }
 import ./road { SpaceId }
 import ./scene { Scene, you }
@@ -29,6 +32,8 @@ pub data Course { via: SpaceId? = none, to: SpaceId? = none }
 pub fn Course.uses(self, space: SpaceId) -> Bool { @via == space or @to == space }
 
 pub fn course(scene: Scene, who: Size, from: SpaceId?, manoeuvre: Manoeuvre) -> Course {
+  claim result.to == destination(scene, who, from, manoeuvre)
+
   at = from else {
     return if manoeuvre == :ahead { Course { to: scene.routes[who].entrance } } else { Course {} }
   }
@@ -45,6 +50,15 @@ pub fn course(scene: Scene, who: Size, from: SpaceId?, manoeuvre: Manoeuvre) -> 
 
 // Returns why the vehicle may not make this manoeuvre now, or none if it may.
 pub fn refusal(scene: Scene, position: Position, who: Size, manoeuvre: Manoeuvre) -> Refusal? {
+  // A reason that's given is true of the move, and of any vehicle that it names. So a move that
+  // breaks no rule is never refused.
+  claim if result is some(reason) { breaks(scene, position, who, manoeuvre, reason) }
+
+  // A move that's allowed breaks none of the ten rules.
+  claim if result is none {
+    every reason: Refusal { not breaks(scene, position, who, manoeuvre, reason) }
+  }
+
   // No move that's allowed drives into or through a vehicle.
   claim if result is none {
     way = course(scene, who, position.vehicles[who].at, manoeuvre)
@@ -88,6 +102,11 @@ pub fn refusal(scene: Scene, position: Position, who: Size, manoeuvre: Manoeuvre
 // Returns why a learner may not signal this manoeuvre, or none if it may. Other vehicles don't come
 // into it, since they'll have moved by then.
 pub fn signal_refusal(scene: Scene, who: Size, vehicle: Vehicle, signal: Manoeuvre) -> Refusal? {
+  claim if result is some(reason) { signal_breaks(scene, who, vehicle, signal, reason) }
+  claim if result is none {
+    every reason: Refusal { not signal_breaks(scene, who, vehicle, signal, reason) }
+  }
+
   if restriction(scene, who, vehicle, signal) is some(reason) { return reason }
   if who == you or is_on_route(scene, who, vehicle, signal) { none } else { :exit_is_due }
 }
@@ -100,6 +119,8 @@ fn is_called_for(scene: Scene, who: Size, vehicle: Vehicle, manoeuvre: Manoeuvre
 
 // Tests that the manoeuvre either stands still or gets closer to the driver's exit.
 fn is_on_route(scene: Scene, who: Size, vehicle: Vehicle, manoeuvre: Manoeuvre) -> Bool {
+  claim result == not strays(scene, who, vehicle.at, manoeuvre)
+
   from = vehicle.at else return true
   to = course(scene, who, from, manoeuvre).to else return true
   distances = scene.routes[who].distances
@@ -109,6 +130,8 @@ fn is_on_route(scene: Scene, who: Size, vehicle: Vehicle, manoeuvre: Manoeuvre) 
 // Tests that the vehicle can't do what's called for. A chance to pause doesn't excuse the traffic
 // from going round again, but a learner who signalled one isn't thwarted.
 fn is_thwarted(scene: Scene, position: Position, who: Size) -> Bool {
+  claim result == is_blocked(scene, position, who)
+
   vehicle = position.vehicles[who]
   if vehicle.signal is some(signal) { return obstacle(scene, position, who, signal) is not none }
   not [Manoeuvre.ahead, :fast, :lane, :exit].any(manoeuvre => {
@@ -122,12 +145,20 @@ fn is_stuck(scene: Scene, position: Position, who: Size) -> Bool {
 }
 
 fn obstacle(scene: Scene, position: Position, who: Size, manoeuvre: Manoeuvre) -> Refusal? {
+  claim if result is some(reason) { is_obstacle(scene, position, who, manoeuvre, reason) }
+  claim (result is none) == is_open(scene, position, who, manoeuvre)
+
   restriction(scene, who, position.vehicles[who], manoeuvre)
     else hazard(scene, position, who, manoeuvre)
 }
 
 // Applies the rules that would hold on an empty road.
 fn restriction(scene: Scene, who: Size, vehicle: Vehicle, manoeuvre: Manoeuvre) -> Refusal? {
+  claim if result is some(reason) { is_at_fault(scene, who, vehicle, manoeuvre, reason) }
+  claim if result is none {
+    every reason: Refusal { not is_at_fault(scene, who, vehicle, manoeuvre, reason) }
+  }
+
   kind = scene.drivers[who].kind
   at = vehicle.at else {
     return match manoeuvre {
