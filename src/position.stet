@@ -1,5 +1,6 @@
 // Where every vehicle is. Only this module can change a position.
 import ./highway_code { course, refusal, signal_refusal }
+import ./offences { destination, drives }
 import ./road { SpaceId, spaces_per_lap }
 import ./scene { Scene, you }
 
@@ -78,6 +79,36 @@ pub fn Position.after(self, scene: Scene, who: Size, manoeuvre: Manoeuvre) -> Po
   claim (result is none) == (refusal(scene, self, who, manoeuvre) is not none)
   claim if result is some(next) { next.differs_only_in(who, self) }
 
+  // The mover ends where its manoeuvre leads. Only a bus has a tail, which follows its front, even
+  // off the board.
+  claim if result is some(next) {
+    (was, now) = (@vehicles[who], next.vehicles[who])
+    if drives(manoeuvre) {
+      now.at == destination(scene, who, was.at, manoeuvre)
+        and now.tail == if scene.drivers[who].kind == :bus { was.at } else { none }
+    } else {
+      now.at == was.at and now.tail == if was.at is none { none } else { was.tail }
+    }
+  }
+
+  // A pause is earned by driving onto a crossing, or anywhere in a tractor or a hearse. It lasts
+  // for one turn.
+  claim if result is some(next) {
+    now = next.vehicles[who]
+    now.may_pause
+      == (drives(manoeuvre)
+        and now.at is some(at)
+        and (scene.drivers[who].kind is :tractor | :hearse
+          or scene.road.spaces[at].place is :exit(_, _) | :link(_, _)))
+  }
+
+  // A move uses up its signal. A stall costs one restart, and nothing else touches the battery.
+  claim if result is some(next) {
+    now = next.vehicles[who]
+    now.signal is none
+      and @vehicles[who].stalls - now.stalls == if manoeuvre == :stall { 1 } else { 0 }
+  }
+
   if refusal(scene, self, who, manoeuvre) is not none { return none }
   var next = self
   next.vehicles[who] = @vehicles[who].after(scene, who, manoeuvre)
@@ -105,5 +136,20 @@ fn Vehicle.after(self, scene: Scene, who: Size, manoeuvre: Manoeuvre) -> Vehicle
     may_pause: to is some(space)
       and (kind is :tractor | :hearse or scene.road.spaces[space].is_crossing()),
     stalls,
+  }
+}
+
+// Nobody ever joins a roundabout or changes lane, and ends up where a learner has signalled to go.
+pub proof fn nobody_cuts_in(scene: Scene, before: Position, who: Size, manoeuvre: Manoeuvre) {
+  claim if before.after(scene, who, manoeuvre) is some(next)
+      and before.vehicles[who].at is some(from)
+      and next.vehicles[who].at is some(to)
+      and to != from
+      and (manoeuvre == :lane or scene.road.spaces[from].gives_way_to is not none) {
+    every other, learner in before.vehicles {
+      if other != who and learner.signal is some(signal) {
+        destination(scene, other, learner.at, signal) != to
+      }
+    }
   }
 }
