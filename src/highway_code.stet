@@ -230,3 +230,38 @@ pub proof fn there_is_always_a_move(scene: Scene, position: Position, who: Size)
     or refusal(scene, position, who, :wait) is none
     or refusal(scene, position, who, :stall) is none
 }
+
+// Where the traffic's own exit turns off and is open, it may drive nowhere else. The second learner
+// may not even signal to.
+pub proof fn exits_are_taken_when_due(
+  scene: Scene,
+  position: Position,
+  who: Size,
+  manoeuvre: Manoeuvre,
+) {
+  require who != you and who < position.vehicles.size and who < scene.routes.size
+
+  spec vehicle = position.vehicles[who]
+  spec exit = scene.routes[who].exit
+  spec is_due = vehicle.at != exit and destination(scene, who, vehicle.at, :exit) == exit
+  spec end = destination(scene, who, vehicle.at, manoeuvre)
+
+  claim if is_due and vehicle.signal is none and is_open(scene, position, who, :exit) {
+    if refusal(scene, position, who, manoeuvre) returns none { end is none or end == exit }
+  }
+
+  claim if is_due and signal_refusal(scene, who, vehicle, manoeuvre) returns none {
+    end is none or end == exit
+  }
+}
+
+// Nobody turns into a space that only leads off the board, unless it's their own exit.
+pub proof fn no_wrong_exit_is_taken(scene: Scene, position: Position, who: Size) {
+  claim if refusal(scene, position, who, :exit) returns none
+      and destination(scene, who, position.vehicles[who].at, :exit) is some(to) {
+    space = scene.road.spaces[to]
+    if space.ahead is none and space.beside is none and space.exit is none {
+      to == scene.routes[who].exit
+    }
+  }
+}

@@ -130,12 +130,102 @@ pub fn Road.two_ahead(self, from: SpaceId) -> SpaceId? { @spaces[try @spaces[fro
 // A change of lane also goes one space forward.
 pub fn Road.across(self, from: SpaceId) -> SpaceId? { @spaces[try @spaces[from].beside].ahead }
 
+// Tests that one move goes from the first space to the second.
+pub spec fn Road.leads(self, from: Int, to: SpaceId, may_go_fast: Bool) -> Bool {
+  space = @spaces.get(from) else return false
+  space.ahead == to
+    or space.exit == to
+    or (space.beside is some(beside) and @spaces.get(beside)?.ahead == to)
+    or (may_go_fast
+      and space.is_on_roundabout()
+      and space.ahead is some(ahead)
+      and @spaces.get(ahead)?.ahead == to)
+}
+
+// Tests that these are the lengths of the shortest ways to the goal: it alone is at 0, every other
+// space has a move that gains one, and no move gains more.
+pub spec fn Road.are_distances_to(
+  self,
+  goal: SpaceId,
+  may_go_fast: Bool,
+  distances: [Int?],
+) -> Bool {
+  distances.size == @spaces.size
+    and goal < distances.size
+    and distances[goal] == 0
+    and (every from in 0..distances.size { @has_way_on(goal, may_go_fast, distances, from) })
+    and every from in 0..distances.size {
+      every to: SpaceId {
+        if to < distances.size and @leads(from, to, may_go_fast) and distances[to] is some(after) {
+          distances[from] is some(before) and before <= after + 1
+        }
+      }
+    }
+}
+
+spec fn Road.has_way_on(
+  self,
+  goal: SpaceId,
+  may_go_fast: Bool,
+  distances: [Int?],
+  from: Int,
+) -> Bool {
+  some(some(before)) = distances.get(from) else return true
+  from == goal
+    or (before > 0 and any to: SpaceId {
+      to < distances.size
+        and @leads(from, to, may_go_fast)
+        and distances[to] is some(after)
+        and after == before - 1
+    })
+}
+
 // Returns the number of moves from each space to the goal. It's none for the other exits.
 pub fn Road.distances_to(self, goal: SpaceId, may_go_fast: Bool = false) -> List<Int?> {
+  claim @are_distances_to(goal, may_go_fast, result)
+
   var distances = List<Int?>.filled(@spaces.size, none)
   distances[goal] = 0
   for distance in 0..@spaces.size {
+    invariant distances.size == @spaces.size and distances[goal] == 0
+    invariant every from in 0..distances.size { @has_way_on(goal, may_go_fast, distances, from) }
+    invariant every found in distances {
+      if found is some(moves) {
+        moves <= distance and moves < distances.count(other => other is not none)
+      }
+    }
+
+    invariant every from in 0..distances.size {
+      every to: SpaceId {
+        if to < distances.size
+            and @leads(from, to, may_go_fast)
+            and distances[to] is some(after)
+            and after < distance {
+          distances[from] is some(before) and before <= after + 1
+        }
+      }
+    }
+
     for id, space in @spaces {
+      invariant distances.size == @spaces.size and distances[goal] == 0
+      invariant every from in 0..distances.size { @has_way_on(goal, may_go_fast, distances, from) }
+      invariant every found in distances {
+        if found is some(moves) {
+          moves <= distance + 1 and moves < distances.count(other => other is not none)
+        }
+      }
+
+      invariant every from in 0..distances.size {
+        every to: SpaceId {
+          if to < distances.size
+              and @leads(from, to, may_go_fast)
+              and distances[to] is some(after)
+              and (after < distance or (after == distance and from < id)) {
+            distances[from] is some(before) and before <= after + 1
+          }
+        }
+      }
+
       fast = if may_go_fast and space.is_on_roundabout() { @two_ahead(u8(id)) } else { none }
       steps = [space.ahead, space.exit, @across(u8(id)), fast]
       is_next = steps.any(step => step is some(to) and distances[to] == distance)

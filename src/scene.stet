@@ -30,6 +30,8 @@ pub type Scene {
   pub readonly drivers: List<Driver>,
   pub readonly routes: List<Route>,
 }
+  // "Towards your exit" is measured along the shortest way there.
+  claim every route in @routes { @road.are_distances_to(route.exit, false, route.distances) }
 
 pub fn Scene.new(roundabouts: [Roundabout], drivers: [Driver]) -> Scene {
   layout = Road.new(roundabouts)
