@@ -1,10 +1,10 @@
 // One attempt at a lesson: the turns so far, the fuel and the laps.
 import ./highway_code { signal_refusal }
-import ./position { Manoeuvre, Position }
+import ./position { Manoeuvre, Position, Vehicle }
 import ./road { spaces_per_lap }
 import ./scene { Scene, you }
 import ./search { Search }
-import ./turn { Move, has_left, your_move }
+import ./turn { Move, follow_in_order, has_left, your_move }
 
 // How things stand between turns. `distance` counts the spaces that you've driven on roundabouts.
 pub data Standing { position: Position, fuel: Size, distance: Size }
@@ -22,8 +22,25 @@ pub data Turn {
   after: Standing,
 }
 
+// A turn is your signal, one legal move by each of the others in the order listed, and then one by
+// you. Each starts from the position that the one before left, and it all takes one unit of fuel.
+spec fn Turn.is_lawful(self, scene: Scene) -> Bool {
+  @before.position.with_signal(scene, you, @signal) == @signalled
+    and @traffic.size == scene.drivers.size - 1
+    and follow_in_order(scene, @signalled, @traffic)
+    and @yours.is_legal(scene, @traffic.last()?.after else @signalled, you)
+    and @after.position == @yours.after
+    and @after.fuel == @before.fuel - 1
+}
+
 // Returns each move of the turn in order, with the position that it was made in.
 pub fn Turn.moves(self) -> List<(Position, Move)> {
+  claim result.size == @traffic.size + 1
+  claim every index, (_, move) in result { move == (@traffic.get(index) else @yours) }
+  claim every index, (position, _) in result {
+    position == if index == 0 { @signalled } else { @traffic[index - 1].after }
+  }
+
   var moves = List<(Position, Move)>(), position = @signalled
   for move in @traffic + [@yours] {
     moves.push((position, move))
@@ -36,6 +53,18 @@ pub fn Turn.moves(self) -> List<(Position, Move)> {
 // Fails with the `Refusal` if the rules don't allow the signal.
 pub fn play_turn(edit search: Search, before: Standing, signal: Manoeuvre) -> Turn {
   require before.fuel > 0
+  claim search.scene == old search.scene
+  claim fails == (before.position.with_signal(search.scene, you, signal) is none)
+  claim if succeeds {
+    result.before == before and result.signal == signal and result.is_lawful(search.scene)
+  }
+
+  // Nothing that the traffic does can move you, or change the signal that you're held to.
+  claim if succeeds {
+    every move in result.traffic {
+      move.after.vehicles[you] == Vehicle { ..before.position.vehicles[you], signal }
+    }
+  }
 
   vehicle = before.position.vehicles[you]
   if signal_refusal(search.scene, you, vehicle, signal) is some(reason) { fail reason }
@@ -62,6 +91,11 @@ fn spaces_round(scene: Scene, position: Position, manoeuvre: Manoeuvre) -> Size 
 }
 
 pub type Drive { pub search: Search, pub readonly start: Standing, pub readonly turns: List<Turn> }
+  // Each turn begins where the one before ended, and burns one unit, whatever has been taken back.
+  claim every index, played in @turns {
+    played.before == (if index == 0 { @start } else { @turns[index - 1].after })
+      and played.after.fuel == @start.fuel - index - 1
+  }
 
 pub fn Drive.new(scene: Scene, fuel: Size, first_lap: Int = 1) -> Drive {
   distance = (first_lap - 1) * spaces_per_lap
@@ -79,6 +113,8 @@ pub fn Drive.is_won(self) -> Bool { has_left(@search.scene, @now().position) }
 pub fn Drive.signal(edit self, signal: Manoeuvre) -> Turn {
   require not @is_over()
   claim @turns == if succeeds { old @turns + [result] } else { old @turns }
+  claim fails == ((old self).now().position.with_signal(@search.scene, you, signal) is none)
+  claim if succeeds { result.signal == signal and result.is_lawful(@search.scene) }
 
   played = play_turn(edit @search, @now(), signal)
   @turns.push(played)

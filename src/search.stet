@@ -1,7 +1,7 @@
 // Perfect play for both sides, by searching as many turns ahead as there's fuel for.
 import ./position { Manoeuvre, Position }
 import ./scene { Scene, you }
-import ./turn { Move, has_left, legal_moves, your_move }
+import ./turn { Move, follow_in_order, has_left, legal_moves, your_move }
 
 // The likeliest signals come first, which shortens the search and settles ties.
 const signal_order: List<Manoeuvre> = [:exit, :fast, :ahead, :lane, :wait, :stall]
@@ -38,11 +38,17 @@ pub fn Search.advice(edit self, position: Position, fuel: Int) -> Advice? {
 // Returns the traffic's moves that keep you longest, given a position in which you've signalled.
 // `fuel` includes this turn's.
 pub fn Search.reply(edit self, signalled: Position, fuel: Int) -> List<Move> {
+  claim result.size == max(@scene.drivers.size - 1, 0)
+    and follow_in_order(@scene, signalled, result)
+
   var delay = 0
   while delay < fuel and not @beats_traffic(signalled, you + 1, delay + 1) { delay += 1 }
 
   var moves = List<Move>(), position = signalled
   for who in you + 1..@scene.drivers.size {
+    invariant moves.size == who - 1 and follow_in_order(@scene, signalled, moves)
+    invariant position == (moves.last()?.after else signalled)
+
     move = @move_that_holds(position, who, delay) else panic("some move keeps you that long")
     position = move.after
     moves.push(move)
@@ -92,6 +98,8 @@ fn Search.beats_traffic(edit self, position: Position, who: Size, turns: Int) ->
 
 // Finds a move after which you can't be sure of leaving within this many turns.
 fn Search.move_that_holds(edit self, position: Position, who: Size, turns: Int) -> Move? {
+  claim if result is some(move) { move.is_legal(@scene, position, who) }
+
   for move in take legal_moves(@scene, position, who) {
     if not @beats_traffic(move.after, who + 1, turns) { return move }
   }

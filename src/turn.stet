@@ -4,13 +4,53 @@ import ./scene { Scene, you }
 
 pub data Move { who: Size, manoeuvre: Manoeuvre, after: Position }
 
+// Tests that `who` may make this move from this position, and that it ends where it says.
+pub spec fn Move.is_legal(self, scene: Scene, position: Position, who: Int) -> Bool {
+  after = position.after(scene, @who, @manoeuvre) else return false
+  @who == who
+    and if who != you and scene.drivers.get(who)?.kind == :learner {
+      any signal: Manoeuvre { after.with_signal(scene, @who, signal) == @after }
+    } else {
+      after == @after
+    }
+}
+
+// Tests that these are legal moves by the first of the traffic, in the order listed, each from the
+// position that the one before left.
+pub spec fn follow_in_order(scene: Scene, signalled: Position, moves: [Move]) -> Bool {
+  every index, move in moves {
+    move.is_legal(scene, if index == 0 { signalled } else { moves[index - 1].after }, index + 1)
+  }
+}
+
+pub spec fn has_signalled(position: Position) -> Bool {
+  position.vehicles.get(you)?.signal is not none
+}
+
 // Lists all that a driver may do. The second learner's move includes choosing its next signal.
 pub fn legal_moves(scene: Scene, position: Position, who: Size) -> List<Move> {
+  claim every move in result { move.is_legal(scene, position, who) }
+  claim every move: Move {
+    if move.is_legal(scene, position, who) { result.has(move) }
+  }
+
   var moves = List<Move>()
-  for manoeuvre in Manoeuvre.all {
+  for tried, manoeuvre in Manoeuvre.all {
+    invariant every move: Move {
+      if move.is_legal(scene, position, who) and Int(move.manoeuvre) < tried { moves.has(move) }
+    }
+
     after = position.after(scene, who, manoeuvre) else continue
     if who != you and scene.drivers[who].kind == :learner {
-      for signal in Manoeuvre.all {
+      spec earlier = moves
+      for offered, signal in Manoeuvre.all {
+        invariant every move in earlier { moves.has(move) }
+        invariant every other: Manoeuvre {
+          if Int(other) < offered and after.with_signal(scene, who, other) is some(next) {
+            moves.has(Move { who, manoeuvre, after: next })
+          }
+        }
+
         signalled = after.with_signal(scene, who, signal) else continue
         moves.push(Move { who, manoeuvre, after: signalled })
       }
@@ -24,6 +64,13 @@ pub fn legal_moves(scene: Scene, position: Position, who: Size) -> List<Move> {
 
 // Ends the turn. Your signal leaves you just one legal move.
 pub fn your_move(scene: Scene, position: Position) -> Move {
+  claim result.is_legal(scene, position, you)
+  claim if has_signalled(position) {
+    every move: Move {
+      if move.is_legal(scene, position, you) { move == result }
+    }
+  }
+
   for manoeuvre in Manoeuvre.all {
     after = position.after(scene, you, manoeuvre) else continue
     return Move { who: you, manoeuvre, after }
