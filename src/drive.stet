@@ -1,5 +1,6 @@
 // One attempt at a lesson: the turns so far, the fuel and the laps.
 import ./highway_code { signal_refusal }
+import ./perfect_play { is_sure, is_sure_from }
 import ./position { Manoeuvre, Position, Vehicle }
 import ./road { spaces_per_lap }
 import ./scene { Scene, you }
@@ -63,6 +64,14 @@ pub fn play_turn(edit search: Search, before: Standing, signal: Manoeuvre) -> Tu
   claim if succeeds {
     every move in result.traffic {
       move.after.vehicles[you] == Vehicle { ..before.position.vehicles[you], signal }
+    }
+  }
+
+  // The turn leaves you just the way out that your signal had made sure of, and none quicker.
+  claim if succeeds {
+    every turns in 1..=before.fuel {
+      is_sure(search.scene, result.after.position, turns - 1)
+        == is_sure_from(search.scene, result.signalled, you + 1, turns)
     }
   }
 

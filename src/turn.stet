@@ -4,12 +4,29 @@ import ./scene { Scene, you }
 
 pub data Move { who: Size, manoeuvre: Manoeuvre, after: Position }
 
+// These two are `with_signal` and `after`, with a value even where those would panic.
+pub spec fn after_signal(
+  scene: Scene,
+  position: Position,
+  who: Size,
+  signal: Manoeuvre,
+) -> Position? {
+  if position.with_signal(scene, who, signal) returns next { return next }
+  none
+}
+
+spec fn after_move(scene: Scene, position: Position, who: Size, manoeuvre: Manoeuvre) -> Position? {
+  if position.after(scene, who, manoeuvre) returns next { return next }
+  none
+}
+
 // Tests that `who` may make this move from this position, and that it ends where it says.
 pub spec fn Move.is_legal(self, scene: Scene, position: Position, who: Int) -> Bool {
-  after = position.after(scene, @who, @manoeuvre) else return false
+  signals_again = who != you and scene.drivers.get(who)?.kind == :learner
   @who == who
-    and if who != you and scene.drivers.get(who)?.kind == :learner {
-      any signal: Manoeuvre { after.with_signal(scene, @who, signal) == @after }
+    and after_move(scene, position, @who, @manoeuvre) is some(after)
+    and if signals_again {
+      any signal: Manoeuvre { after_signal(scene, after, @who, signal) == @after }
     } else {
       after == @after
     }
@@ -29,6 +46,7 @@ pub spec fn has_signalled(position: Position) -> Bool {
 
 // Lists all that a driver may do. The second learner's move includes choosing its next signal.
 pub fn legal_moves(scene: Scene, position: Position, who: Size) -> List<Move> {
+  claim not result.is_empty()
   claim every move in result { move.is_legal(scene, position, who) }
   claim every move: Move {
     if move.is_legal(scene, position, who) { result.has(move) }
@@ -59,6 +77,8 @@ pub fn legal_moves(scene: Scene, position: Position, who: Size) -> List<Move> {
     }
   }
 
+  // The search would take a driver with no move for one who can't stop you.
+  if moves.is_empty() { panic("the rules always leave a move, and a signal") }
   moves
 }
 
