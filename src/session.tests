@@ -1,3 +1,7 @@
+import random
+import ./fixtures { pick }
+import ./search { Search }
+
 // Returns the answer to the last line.
 fn answer(lesson: Int, lines: [Str]) -> List<Text> {
   var game = Session.new(lesson - 1), output = Page {}
@@ -107,4 +111,54 @@ test "in lesson 4, a stall pins the bus where it shuts an entrance" {
     "The Cortina waits: it must give way to the bus (rule 5).",
   ]
   expect answer(4, ["f a a f f", "stall lane exit"]).has(`"You could have left on lap 2. You did."`)
+}
+
+// Types the line, and expects the same answer from a copy of the game that has searched nothing
+// yet.
+fn Session.respond_as_if_new(edit self, line: Str) -> List<Text> {
+  remembered = replace(edit @attempt.search, Search.new(@attempt.search.scene))
+  var forgetful = copy self
+  @attempt.search = remembered
+
+  lines = @respond(line).lines
+  expect forgetful.respond(line).lines == lines and forgetful.attempt.turns == @attempt.turns
+  lines
+}
+
+fn Session.hinted_signal(edit self) -> Text {
+  @respond_as_if_new("hint")[0].trim_prefix(`"I would signal `).cut('.').0
+}
+
+fn Session.wander(edit self, seed: u64, steps: Size, choices: [Str]) {
+  var rng = random.new(seed)
+  for _ in 0..steps {
+    line = pick(edit rng, choices)
+    _ = @respond_as_if_new(if line == "hint" { @hinted_signal() } else { line })
+  }
+}
+
+// The proof covers how good each answer is. This also covers which of several equal ones is given.
+test "no answer depends on what was asked before" {
+  set_time_limit(120s)
+  seed = u64(each(0..6))
+  var game = Session.new(each(0..lessons.size - 1))
+  game.wander(seed, 24, [
+    "hint", "hint", "hint", "hint", "a", "a a a", "f", "f f", "l", "e", "w", "s", "undo", "undo",
+    "retry", "give up",
+  ])
+}
+
+// A new search of the last lesson is slow, so this makes few of them far from the exit.
+test "nor does one in the last lesson" {
+  set_time_limit(120s)
+  var game = Session.new(lessons.size - 1)
+  for line in ["a a", "undo", "f", "retry"] { _ = game.respond(line) }
+  _ = game.hinted_signal()
+  for _ in 0..12 {
+    now = game.attempt.now()
+    advice = game.attempt.search.advice(now.position, now.fuel) else panic("there's a way out")
+    _ = game.respond(advice.signal.name)
+  }
+
+  game.wander(1, 16, ["hint", "hint", "a", "f", "e", "undo"])
 }
