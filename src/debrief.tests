@@ -1,5 +1,7 @@
-import ./fixtures { circle, other, outer, player }
+import random
+import ./fixtures { circle, other, outer, pick, player }
 import ./lessons { lessons }
+import ./scene { you }
 
 // The quickest way out is stall, ahead, exit.
 fn assessment(fuel: Size, signals: [Manoeuvre]) -> List<Text> {
@@ -71,8 +73,41 @@ fn lap_by_following(take attempt: Drive, remark: Str) -> Int {
     _ = attempt.signal(advice.signal)
   }
 
-  expect attempt.is_won()
+  expect attempt.is_won() and attempt.now().lap() == counted_lap(attempt)
   attempt.now().lap()
+}
+
+// Counts the lap from the places that you've been, and not by the drive's own odometer.
+fn counted_lap(attempt: Drive) -> Int {
+  spaces = attempt.turns.sum(played => {
+    from = step_of(attempt, played.before) else return 0
+    to = step_of(attempt, played.after) else return 0
+    (to - from).floor_mod(8)
+  })
+
+  attempt.start.lap() + spaces / 8
+}
+
+fn step_of(attempt: Drive, standing: Standing) -> Int? {
+  place = attempt.search.scene.road.spaces[try standing.position.vehicles[you].at].place
+  if place is :outer(_, step) | :inner(_, step) { step } else { none }
+}
+
+// Returns the assessment, once each lap that it names has been driven to.
+fn checked_assessment(edit attempt: Drive) -> List<Text> {
+  remarks = assess(edit attempt)
+  if remarks[0].contains("You did") {
+    expect attempt.is_won() and number_after("on lap ", remarks[0]) == attempt.now().lap()
+    return remarks
+  }
+
+  first_chance = remarks.first_items(2).join(" ")
+  expect lap_by_following(attempt, first_chance) == number_after("on lap ", first_chance)
+  if remarks.get(2) is some(last_chance) and last_chance.contains("last chance") {
+    expect lap_by_following(attempt, last_chance) == number_after("on lap ", last_chance)
+  }
+
+  remarks
 }
 
 // A signal that's none stands for taking the hint.
@@ -86,15 +121,64 @@ test "you really could have left on each lap that's named" (signals: List<Manoeu
     _ = attempt.signal(signal) catch _ { continue }
   }
 
-  remarks = assess(edit attempt)
-  if remarks[0].contains("You did") {
-    expect attempt.is_won() and number_after("on lap ", remarks[0]) == attempt.now().lap()
-    return
+  _ = checked_assessment(edit attempt)
+}
+
+// Returns the fewest turns in all that you could still be sure of, after each turn from 0.
+fn prospects(edit attempt: Drive) -> List<Int?> {
+  var totals = List<Int?>()
+  for done, standing in [attempt.start] + attempt.turns.map(played => played.after) {
+    if has_left(attempt.search.scene, standing.position) {
+      totals.push(done)
+    } else {
+      totals.push(
+        attempt.search.advice(standing.position, standing.fuel).map(best => done + best.turns)
+      )
+    }
   }
 
-  first_chance = remarks.first_items(2).join(" ")
-  expect lap_by_following(attempt, first_chance) == number_after("on lap ", first_chance)
-  if remarks.get(2) is some(last_chance) and last_chance.contains("last chance") {
-    expect lap_by_following(attempt, last_chance) == number_after("on lap ", last_chance)
+  totals
+}
+
+// The turns to blame are the first that cost time, and any that threw away the last chance.
+fn expect_fair_blame(edit attempt: Drive, remarks: [Text]) {
+  totals = prospects(edit attempt)
+  var due = List<Int>()
+  if totals.find_where(total => total != totals[0]) is some(turn) { due.push(turn) }
+  if totals.find(none) is some(turn) { _ = due.push_unique(turn) }
+
+  blames = remarks.filter(remark => remark.contains("On turn "))
+  expect blames.map(blame => number_after("On turn ", blame)) == due
+  for index, blame in blames {
+    expect word_after("you signalled ", blame) == attempt.turns[due[index] - 1].signal.name
   }
+}
+
+// Takes the hints, but gives any legal signal on the turns from `lapse` to `recovery`, or if
+// there's no hint.
+fn drive_with_lapse(edit attempt: Drive, edit rng: random.Rng, lapse: Int, recovery: Int) {
+  attempt.restart()
+  while not attempt.is_over() {
+    now = attempt.now()
+    is_careless = lapse <= attempt.turns.size < recovery
+    hint = if is_careless { none } else { attempt.search.advice(now.position, now.fuel)?.signal }
+    _ = attempt.signal(hint else pick(edit rng, Manoeuvre.all)) catch _ { continue }
+  }
+}
+
+test "in every lesson, the assessment of a lapse names true laps and the right turns" {
+  set_time_limit(300s)
+  var attempt = lessons[each(0..lessons.size)].begin(), rng = random.new(1), said = ""
+  said += checked_assessment(edit attempt).join(" ")
+  perfect = prospects(edit attempt)[0] else panic("every lesson can be won")
+  for lapse in 0..=perfect {
+    for length in [1, 2, attempt.start.fuel] {
+      drive_with_lapse(edit attempt, edit rng, lapse, lapse + length)
+      remarks = checked_assessment(edit attempt)
+      expect_fair_blame(edit attempt, remarks)
+      said += remarks.join(" ")
+    }
+  }
+
+  for phrase in ["nothing wrong", "You did.", "last chance"] { expect said.contains(phrase) }
 }
