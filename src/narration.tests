@@ -1,6 +1,11 @@
-import ./drive { Drive }
-import ./fixtures { circle, inner, other, outer, player }
+import random
+import ./drive { Drive, Standing }
+import ./fixtures { circle, inner, other, outer, pick, player, scattered }
+import ./highway_code { Refusal }
+import ./lessons { lessons }
+import ./referee { Referee, citation }
 import ./scene { Driver }
+import ./turn { has_left, legal_moves, your_move }
 
 fn last_turn(drivers: [Driver], signals: [Manoeuvre]) -> (Scene, Turn) {
   scene = circle(drivers)
@@ -60,4 +65,110 @@ test "every move of every driver gets a verdict" {
     "  wait   no, you may not choose to wait here (rule 9)",
     "  stall  no, you may not stall on a # space (rule 10)",
   ]
+}
+
+fn random_turn(edit rng: random.Rng, scene: Scene, before: Standing) -> Turn {
+  choices = Manoeuvre.all.filter_map(
+    signal => (signal, try before.position.with_signal(scene, you, signal))
+  )
+  (signal, signalled) = pick(edit rng, choices)
+  var traffic = List<Move>()
+  for who in 1..scene.drivers.size {
+    traffic.push(pick(edit rng, legal_moves(scene, traffic.last()?.after else signalled, who)))
+  }
+
+  yours = your_move(scene, traffic.last()?.after else signalled)
+  Turn {
+    before,
+    signal,
+    signalled,
+    traffic,
+    yours,
+    after: Standing { ..before, position: yours.after },
+  }
+}
+
+// Reads the rule and the vehicle back out of a printed clause, and expects one of the faults to
+// have both. Returns the rule's number.
+fn checked_rule(scene: Scene, who: Size, clause: Str, faults: [Refusal]) -> Int {
+  number = (clause.cut_text("(rule ").1 else "").trim_chars(ascii_set(").")).to_int()
+    else panic("it cites a rule")
+  named = if who != you and clause.words().has("you") {
+    some(you)
+  } else {
+    scene.drivers.find_where(driver => clause.contains("the {driver.name} "))
+  }
+
+  expect faults.map(citation).has((number, named))
+  number
+}
+
+// Checks all that's printed about a turn's refusals. Returns the rules that were cited.
+fn checked_rules(edit judge: Referee, scene: Scene, played: Turn) -> List<Int> {
+  told = tell(scene, played)
+  why = verdicts(scene, played)
+  var cited = List<Int>()
+  for index, move in played.traffic + [played.yours] {
+    who = move.who
+    name = scene.drivers[who].name
+    section = why[index * (1 + Manoeuvre.all.size)..]
+    expect section[0] == if who == you { "For you:" } else { "For the {name}:" }
+    for row, manoeuvre in Manoeuvre.all {
+      faults = judge.faults(who, manoeuvre)
+      verdict = section[1 + row].trim_prefix("  {manoeuvre.name}").trim()
+      if faults.is_empty() {
+        expect verdict == if manoeuvre == move.manoeuvre { "legal, and done" } else { "legal" }
+      } else {
+        cited.push(checked_rule(scene, who, verdict, faults))
+      }
+    }
+
+    if judge.pieces[who].signal is some(signal) {
+      whose: Text = if who == you { "Your" } else { "The {name}'s" }
+      report = rest_of_line(told, "{whose} '{signal.name}' is refused: ")
+      expect (report is none) == (move.manoeuvre == signal)
+      if report is some(clause) {
+        _ = checked_rule(scene, who, clause, judge.faults(who, signal))
+      }
+    }
+
+    held_up =
+      rest_of_line(told, if who == you { "Nor can you go ahead: " } else { "The {name} waits: " })
+    if held_up is some(clause) {
+      _ = checked_rule(scene, who, clause, judge.faults(who, :ahead))
+    }
+
+    if who == you {
+      expect (held_up is not none)
+        == (move.manoeuvre == :wait and played.signal is not :ahead | :wait)
+    }
+
+    judge.note_move(who, move.manoeuvre)
+    if move.after.vehicles[who].signal is some(next) { judge.note_signal(who, next) }
+  }
+
+  cited
+}
+
+fn rest_of_line(lines: [Text], start: Str) -> Text? {
+  (try lines.first_where(line => line.starts_with(start))).trim_prefix(start)
+}
+
+test "each printed refusal names a rule that's really broken, and the vehicle concerned" {
+  var rng = random.new(1), cited = Set<Int>()
+  for round in 0..20 * lessons.size {
+    roundabouts = lessons[round % lessons.size].roundabouts
+    scene = scattered(edit rng, roundabouts, 3 + 3 * roundabouts.size)
+    var judge = Referee.new(roundabouts, scene.drivers)
+    var standing = Standing { position: Position.at_start_of(scene), fuel: 1, distance: 0 }
+    for _ in 0..8 {
+      played = random_turn(edit rng, scene, standing)
+      judge.note_signal(you, played.signal)
+      cited.extend(checked_rules(edit judge, scene, played))
+      standing = played.after
+      if has_left(scene, standing.position) { break }
+    }
+  }
+
+  expect cited.size == 10
 }

@@ -263,3 +263,19 @@ pub fn Referee.note_move(edit self, who: Size, manoeuvre: Manoeuvre) {
   piece.has_just_moved = not path.is_empty()
   piece.signal = none
 }
+
+// Returns the number of the rule that a reason comes under, and the other vehicle concerned.
+pub fn citation(reason: Refusal) -> (Int, Size?) {
+  match reason {
+    :no_other_lane | :no_exit_here | :not_on_roundabout => (1, none)
+    :too_heavy | :must_rest => (2, none)
+    :signalled_otherwise => (3, none)
+    :occupied(other) => (4, other)
+    :must_give_way(other) => (5, other)
+    :must_leave_room(other) => (6, other)
+    :would_pass_hearse(other) => (7, other)
+    :wrong_exit | :exit_is_due => (8, none)
+    :must_keep_moving | :must_go_ahead => (9, none)
+    :not_a_learner | :battery_flat | :would_block_exit => (10, none)
+  }
+}

@@ -1,7 +1,7 @@
 import ./fixtures { circle, other, outer, player }
 
 fn explained(who: Size, reason: Refusal) -> Text {
-  explain(circle([player(outer(1)), other(:bus, outer(5))]), who, reason)
+  explain(circle([player(outer(1)), other(:bus, outer(5)), other(:hearse, outer(7))]), who, reason)
 }
 
 test "an explanation names the other vehicle and the rule" {
@@ -11,6 +11,22 @@ test "an explanation names the other vehicle and the rule" {
   expect explained(1, :must_leave_room(you)) == "it must leave you room (rule 6)"
   expect explained(you, :wrong_exit) == "this is not your exit (rule 8)"
   expect explained(you, :battery_flat) == "the battery has no restart left in it (rule 10)"
+}
+
+test "every other reason has its own words too" {
+  expect explained(you, :no_other_lane) == "this roundabout has only one lane (rule 1)"
+  expect explained(you, :no_exit_here) == "exits leave only from a # space (rule 1)"
+  expect explained(you, :not_on_roundabout) == "that can only be done on a roundabout (rule 1)"
+  expect explained(1, :too_heavy) == "only cars and learners can do that (rule 2)"
+  expect explained(1, :must_rest) == "a tractor rests after every move (rule 2)"
+  expect explained(1, :signalled_otherwise) == "it signalled something else (rule 3)"
+  expect explained(you, :would_pass_hearse(2)) == "you may not pass the hearse (rule 7)"
+  expect explained(1, :exit_is_due) == "it must head for its exit (rule 8)"
+  expect explained(1, :must_keep_moving) == "it may not choose to wait here (rule 9)"
+  expect explained(you, :must_go_ahead)
+    == "once blocked, you must go ahead, or failing that wait (rule 9)"
+  expect explained(1, :not_a_learner) == "only learners stall (rule 10)"
+  expect explained(you, :would_block_exit) == "you may not stall on a # space (rule 10)"
 }
 
 // The wording of "Keep moving" cites these two by number.
