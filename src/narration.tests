@@ -4,6 +4,7 @@ import ./fixtures { circle, inner, other, outer, pick, player, scattered }
 import ./highway_code { Refusal }
 import ./lessons { lessons }
 import ./referee { Referee, citation }
+import ./road { Place }
 import ./scene { Driver }
 import ./turn { has_left, legal_moves, your_move }
 
@@ -65,6 +66,39 @@ test "every move of every driver gets a verdict" {
     "  wait   no, you may not choose to wait here (rule 9)",
     "  stall  no, you may not stall on a # space (rule 10)",
   ]
+}
+
+test "each move of a car's round trip is told as it happened" {
+  scene = circle([player(inner(4)), other(:car, :entrance(0, :west), to: "S")])
+  var position = Position.at_start_of(scene)
+  for (manoeuvre, words) in [
+    (Manoeuvre.wait, "waits at the line, in no hurry"),
+    (Manoeuvre.ahead, "joins the roundabout"),
+    (Manoeuvre.lane, "moves in a lane"),
+    (Manoeuvre.fast, "goes two spaces"),
+    (Manoeuvre.lane, "moves out a lane"),
+    (Manoeuvre.ahead, "goes ahead"),
+    (Manoeuvre.exit, "takes its exit"),
+    (Manoeuvre.ahead, "drives off, having forgotten something"),
+    (Manoeuvre.ahead, "is back at the W entrance"),
+  ] {
+    after = position.after(scene, 1, manoeuvre) else panic("it's legal")
+    expect deed(scene, position, Move { who: 1, manoeuvre, after }, 1) == words
+    position = after
+  }
+}
+
+test "each of your own moves is told as it happened" {
+  for (start, signal, words) in [
+    (outer(1), Manoeuvre.lane, "You move in a lane."),
+    (inner(1), Manoeuvre.lane, "You move out a lane."),
+    (outer(1), Manoeuvre.fast, "You go two spaces, in second gear."),
+    (outer(2), Manoeuvre.exit, "You take the exit."),
+    (Place.entrance(0, :west), Manoeuvre.ahead, "You join the roundabout."),
+  ] {
+    (scene, played) = last_turn([player(start)], [signal])
+    expect tell(scene, played).last() == words
+  }
 }
 
 fn random_turn(edit rng: random.Rng, scene: Scene, before: Standing) -> Turn {

@@ -1,5 +1,6 @@
 import random
 import ./fixtures { pick }
+import ./lessons { Lesson }
 import ./search { Search }
 
 // Returns the answer to the last line.
@@ -50,6 +51,36 @@ test "the rules and the help fit the terminal" {
 test "a hint gives the next signal, or says that there's no way out" {
   expect answer(1, ["a a", "hint"])[0] == `"I would signal fast. We could be out in 5 turns."`
   expect answer(1, ["a ".repeat(23), "hint"])[0].contains("no way out")
+}
+
+test "a hint counts on all of the fuel, and no more" {
+  fuel = each(6, 7)
+  var game = Session { index: 0, attempt: Lesson { ..lessons[0], fuel }.begin() }
+  expect game.respond("hint").lines[0].contains(if fuel == 7 { "in 7 turns" } else { "no way out" })
+}
+
+test "the whole rule book can be read, under the numbers that refusals cite" {
+  book = answer(1, ["rules"]).join(" ").words().list().join(" ")
+  headings = [
+    "Follow the road",
+    "Know your vehicle",
+    "Signal",
+    "Keep clear",
+    "Give way",
+    "Leave learners room",
+    "Show respect",
+    "Take your exit",
+    "Keep moving",
+    "Stall considerately",
+  ]
+  for index, rule in Rule.all {
+    expect rule.wording().starts_with(headings[index])
+      and book.contains("{index + 1}. {rule.wording()}")
+  }
+}
+
+test "a lesson starts afresh after giving up" {
+  expect answer(2, ["a", "give up", each("retry", "lesson 2")]).last() == answer(2, ["look"]).last()
 }
 
 test "undo takes back a turn, or giving up" {
