@@ -150,6 +150,8 @@ pub spec fn breaks(
 ) -> Bool {
   vehicle = position.vehicles.get(who) else return false
   blocked = is_blocked(scene, position, who)
+
+  // Rule 9 excuses a wait when nothing else is left.
   if blocked and manoeuvre == :wait and not is_open(scene, position, who, :ahead) { return false }
   deviates = match vehicle.signal {
     some(signal) => manoeuvre != signal

@@ -189,26 +189,11 @@ pub fn Road.distances_to(self, goal: SpaceId, may_go_fast: Bool = false) -> List
   for distance in 0..@spaces.size {
     invariant distances.size == @spaces.size and distances[goal] == 0
     invariant every from in 0..distances.size { @has_way_on(goal, may_go_fast, distances, from) }
-    invariant every found in distances {
-      if found is some(moves) {
-        moves <= distance and moves < distances.count(other => other is not none)
-      }
-    }
-
-    invariant every from in 0..distances.size {
-      every to: SpaceId {
-        if to < distances.size
-            and @leads(from, to, may_go_fast)
-            and distances[to] is some(after)
-            and after < distance {
-          distances[from] is some(before) and before <= after + 1
-        }
-      }
-    }
 
     for id, space in @spaces {
-      invariant distances.size == @spaces.size and distances[goal] == 0
       invariant every from in 0..distances.size { @has_way_on(goal, may_go_fast, distances, from) }
+
+      // No distance reaches the number of spaces found so far, so there are enough rounds.
       invariant every found in distances {
         if found is some(moves) {
           moves <= distance + 1 and moves < distances.count(other => other is not none)
