@@ -73,3 +73,12 @@ test "each board fits the terminal, and each vehicle has its own letter" {
   letters = List.filled_by(scene.drivers.size, who => board.symbol(scene, who))
   expect Set.of(letters).size == letters.size and not letters.has('O') and not letters.has('V')
 }
+
+// It's the one signal that's set down without asking the rule book.
+test "the second learner's opening signal is legal" {
+  attempt = lessons[each(0..lessons.size)].begin()
+  for who, vehicle in attempt.start.position.vehicles {
+    signal = vehicle.signal else continue
+    expect highway_code.signal_refusal(attempt.search.scene, who, vehicle, signal) is none
+  }
+}
