@@ -37,23 +37,52 @@ anyone might have made last turn. `help` lists the rest, such as `hint`, `undo` 
 
 ## What's proved
 These hold for any road and any position, in calls that don't panic.
+
+**A move**
 - No two vehicles are ever in the same space.
-- One function judges every move, yours and the traffic's. A vehicle moves only if that allows it,
-  and its move shifts nobody else.
-- A move that it allows never drives into or through a vehicle, and never joins a roundabout past
-  one that has priority. Which spaces a move uses, and which space has priority, is only tested.
-- It always leaves a vehicle some legal move.
+- One function judges every move, yours and the traffic's. It refuses a move just when that breaks
+  one of the ten rules, and the reason is true of the move and of any vehicle that it names. The
+  same goes for signals. src/offences.stet says what breaking each rule means.
+- So nobody drives into or through a vehicle, joins a roundabout past one that has priority, or
+  joins or changes lane into the space where a learner has signalled to go.
+- Nobody leaves by a wrong exit, and traffic whose own exit is open can't drive past it. The second
+  learner can't signal to. "Towards your exit" is measured along a shortest way.
 - A learner does what it signalled unless a rule prevents it, and then goes ahead, or else waits.
-  Which rules prevent what is only tested, apart from the two above.
+  Every vehicle always has a legal move.
+- The mover ends where its manoeuvre leads, with a bus's tail following, and nobody else shifts. A
+  pause has to be earned and lasts one turn, and only a stall uses the battery.
+
+**A turn**
+- The turn that's played is your signal, one legal move by each other driver in the order listed,
+  and then yours, each from the position that the one before left. It burns one unit of fuel.
+- Each turn begins where the last one ended, whatever has been taken back. A refused signal takes
+  no turn, and a legal one is always played.
+
+**Perfect play**
+- The search agrees with plain minimax over every legal move (src/perfect_play.stet), at any depth
+  and whatever it was asked before.
+- So the traffic never lets you out sooner than it has to. The search's advice begins a quickest
+  sure way out, and it only has none if there's no sure way on that fuel.
+
+**Where the proofs stop**
+- They take the road's table as given: which space is ahead, which is beside, where an exit turns
+  off and which space has priority. They also take each driver's entrance, exit and start as given.
+- They're about reasons and moves, and not the words that are printed for them.
 
 ## What's only tested
 - Every lesson can be won before the fuel runs out. The test is exhaustive: it plays the hints
   against every legal reply. Another shows that simply driving to the exit loses each lesson.
-- The traffic leaves room, takes its exits and minds the hearse. Each rule has examples, and a
-  separate referee watches random games for most of them.
-- The traffic plays perfectly. The search is compared with plain minimax, four turns deep.
-- You really could have left on the lap that the instructor names. Random drives are replayed with
-  the instructor's correction.
-- The explanations, the board and the commands.
+- The road's table, the starts, and that the proved rules are the ones that `rules` prints. A
+  referee with its own board and its own reading of all ten (src/referee.tests) follows random
+  games, in every lesson and in heavy traffic. It has to agree on every move, allowed or refused.
+- Each printed refusal cites a rule and a vehicle that the referee agrees with.
+- Among equally good hints or replies, the one that's chosen doesn't depend on earlier hints, `undo`
+  or `retry`. Every lesson is played beside a copy that remembers nothing.
+- You really could have left on the lap that the instructor names, and the right turns are blamed.
+  Every lesson is driven with a lapse at each turn, and replayed with the instructor's correction.
+- Counting laps, the narration, the board and the commands.
 
-That a lesson's vehicles start in different spaces is checked as it begins.
+## What's checked as it runs
+The game stops if one of these is false.
+- A lesson's vehicles start in different spaces.
+- The second learner has some legal signal to give.
