@@ -98,6 +98,24 @@ test "giving up ends the lesson with an assessment" {
   expect answer(1, ["give up", each("a", "hint", "give up")])[0] == "This lesson is over."
 }
 
+// Types each signal on a line of its own, so that a blocked one doesn't stop the rest.
+fn ending(lesson: Int, signals: Str) -> Text { answer(lesson, signals.words().list()).join(" ") }
+
+test "lesson 7 can be left on lap 1, and the instructor knows it" {
+  expect ending(7, "a e w a a a a e a a a a a s a e").contains("You have left, on lap 1.")
+  expect answer(7, ["give up"]).join(" ").contains("You could have left on lap 1.")
+}
+
+test "an extra lap is a mistake, even if it takes no longer" {
+  expect ending(5, "a a a a a a e a a a a a s a e").contains("You have left, on lap 2.")
+
+  said = ending(5, "a a a a a a f f f f e a a f e")
+  expect said.contains("You have left, on lap 3.")
+  expect said.contains(
+    `"You could have left on lap 2. On turn 7 you signalled fast. The signal was exit."`
+  )
+}
+
 test "why shows that the block was illegal" {
   expect answer(1, ["why"])[0] == "Nobody has moved yet."
   expect answer(1, ["a a f f f", "why"]).has("  ahead  no, it must give way to you (rule 5)")
