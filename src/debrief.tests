@@ -182,3 +182,47 @@ test "in every lesson, the assessment of a lapse names true laps and the right t
 
   for phrase in ["nothing wrong", "You did.", "last chance"] { expect said.contains(phrase) }
 }
+
+fn named_lap(edit attempt: Drive) -> Int { number_after("on lap ", assess(edit attempt)[0]) }
+
+// Tries every signal from each standing that can be reached through ones that `goes_on` accepts.
+// It's shown each standing once, as the end of a drive that led there.
+fn explore(edit attempt: Drive, edit seen: Set<Standing>, goes_on: fn(edit Drive) -> Bool) {
+  if seen.has(attempt.now()) { return }
+  seen.add(attempt.now())
+  if not goes_on(edit attempt) or attempt.is_over() { return }
+  for signal in Manoeuvre.all {
+    _ = attempt.signal(signal) catch _ { continue }
+    explore(edit attempt, edit seen, goes_on)
+    _ = attempt.undo()
+  }
+}
+
+test "no drive, however slow, leaves on an earlier lap than the one that's named" {
+  set_time_limit(300s)
+  var attempt = lessons[each(0..lessons.size)].begin(), seen = Set<Standing>()
+  lap = named_lap(edit attempt)
+  explore(edit attempt, edit seen, (edit tried) => {
+    is_early = tried.now().lap() < lap
+    expect not (is_early and tried.is_won())
+    is_early
+  })
+}
+
+test "whichever of the quickest ways you take, the same lap is named" {
+  set_time_limit(300s)
+  var attempt = lessons[each(0..lessons.size)].begin(), seen = Set<Standing>(), wins = 0
+  lap = named_lap(edit attempt)
+  perfect = prospects(edit attempt)[0] else panic("every lesson can be won")
+  explore(edit attempt, edit seen, (edit tried) => {
+    if tried.is_won() {
+      wins += 1
+      expect named_lap(edit tried) == lap
+      expect checked_assessment(edit tried)[0].contains("You did") == (tried.now().lap() == lap)
+    }
+
+    tried.search.advice(tried.now().position, perfect - tried.turns.size) is not none
+  })
+
+  expect wins > 0
+}
