@@ -4,7 +4,8 @@
 - "A turn before" is read as: you signal, all of the traffic takes its turn knowing that, and then
   you make the manoeuvre.
 - "Several turns ahead" is read as every turn that the fuel allows, so the traffic plays perfectly.
-- "The lap on which you could have left" is read as the lap on which the quickest sure way out ends.
+- "The lap on which you could have left" is read as the lap on which the quickest sure way out ends,
+  and the earliest such lap if several ways are as quick.
 
 ## Rules that must always hold
 1. I can win every lesson before the fuel runs out, whatever the traffic does.
@@ -12,7 +13,8 @@
 3. No two vehicles are ever in the same space.
 4. I do what I signalled, and if I can't, I'm told which rule stopped me.
 5. The traffic never lets me out sooner than it has to.
-6. When the instructor says that I could have left on some lap, I really could have.
+6. When the instructor says that I could have left on some lap, I really could have. I couldn't have
+   left before the first lap that he names.
 
 ## Other rules that a player would notice
 - The rules of the road are the ten that the `rules` command prints.
@@ -27,7 +29,8 @@
 - Several signals on one line stop at the first that's refused or blocked. A blank line shows the
   board.
 - The traffic has no randomness, so the same signals always get the same replies.
-- The assessment names the first signal that cost you time, and the last chance if you threw one
-  away. It only counts turns that weren't taken back, and ignores hints.
+- The assessment names the first signal that cost you time or a lap, and the last chance if you
+  threw one away. It only counts turns that weren't taken back, and ignores hints.
+- A hint follows the same way out as the assessment, so a signal that was hinted is never blamed.
 - Every lesson is open from the start, and nothing is saved.
 - The end of the input quits, with exit code 0.

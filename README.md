@@ -61,8 +61,8 @@ These hold for any road and any position, in calls that don't panic.
 **Perfect play**
 - The search agrees with plain minimax over every legal move (src/perfect_play.stet), at any depth
   and whatever it was asked before.
-- So the traffic never lets you out sooner than it has to. The search's advice begins a quickest
-  sure way out, and it only has none if there's no sure way on that fuel.
+- So the traffic never lets you out sooner than it has to. The signal that the instructor picks begins
+  a quickest sure way out, and he only has none if there's no sure way on that fuel.
 
 **Where the proofs stop**
 - They take the road's table as given: which space is ahead, which is beside, where an exit turns
@@ -80,6 +80,8 @@ These hold for any road and any position, in calls that don't panic.
   or `retry`. Every lesson is played beside a copy that remembers nothing.
 - You really could have left on the lap that the instructor names, and the right turns are blamed.
   Every lesson is driven with a lapse at each turn, and replayed with the instructor's correction.
+- You couldn't have left before the first lap that he names. In every lesson, all possible drives
+  are followed as far as that lap.
 - Counting laps, the narration, the board and the commands.
 
 ## What's checked as it runs

@@ -1,45 +1,24 @@
 // The instructor's assessment of a drive that has ended.
-import ./drive { Drive, Standing, Turn, play_turn }
+import ./drive { Drive, Turn }
 import ./position { Manoeuvre }
 import ./search { Search }
-import ./turn { has_left }
+import ./way_out { Way, best_finish, best_way }
 
-// The quickest sure way out from some standing: its first signal, and how it ends.
-data Way { signal: Manoeuvre, lap: Int, fuel_left: Int }
-
-fn quickest_way(edit search: Search, from: Standing) -> Way? {
-  first = try search.advice(from.position, from.fuel)
-  var standing = from
-  while not has_left(search.scene, standing.position) {
-    advice = search.advice(standing.position, standing.fuel) else panic("a sure way stays sure")
-    played = play_turn(edit search, standing, advice.signal) catch _ { panic("advice is legal") }
-    standing = played.after
-  }
-
-  Way { signal: first.signal, lap: standing.lap(), fuel_left: standing.fuel }
-}
-
-// Returns the most fuel that you can be sure of leaving with.
-fn spare_fuel(edit search: Search, standing: Standing) -> Int? {
-  if has_left(search.scene, standing.position) { return standing.fuel }
-  advice = try search.advice(standing.position, standing.fuel)
-  standing.fuel - advice.turns
-}
-
-// A turn, counted from 1, whose signal cost you time. `instead` is what you could have done.
+// A turn, counted from 1, whose signal cost you time or a lap. `instead` is what you could have
+// done.
 data Slip { turn: Int, signalled: Manoeuvre, instead: Way, is_fatal: Bool }
 
 fn slips(edit search: Search, turns: [Turn]) -> List<Slip> {
   var found = List<Slip>()
   for index, played in turns {
-    instead = quickest_way(edit search, played.before) else break
-    spare = spare_fuel(edit search, played.after)
-    if spare != instead.fuel_left {
+    instead = best_way(edit search, played.before) else break
+    finish = best_finish(edit search, played.after)
+    if finish != instead.finish {
       found.push(Slip {
         turn: index + 1,
         signalled: played.signal,
         instead,
-        is_fatal: spare is none,
+        is_fatal: finish is none,
       })
     }
   }
@@ -57,11 +36,11 @@ pub fn assess(edit attempt: Drive) -> List<Text> {
   end = attempt.now()
   first = found.first() else {
     if attempt.is_won() { return ["You could have left on lap {end.lap()}. You did."] }
-    way = quickest_way(edit attempt.search, end) else panic("every lesson can be won")
-    return ["You could have left on lap {way.lap}. You had so far done nothing wrong."]
+    way = best_way(edit attempt.search, end) else panic("every lesson can be won")
+    return ["You could have left on lap {way.finish.lap}. You had so far done nothing wrong."]
   }
 
-  best = first.instead
+  best = first.instead.finish
   if attempt.is_won() and end.lap() <= best.lap {
     delay = (best.fuel_left - end.fuel).with_noun("turn", "turns")
     return ["You could have left on lap {end.lap()}. You did, {delay} late.", first.correction()]
@@ -73,7 +52,7 @@ pub fn assess(edit attempt: Drive) -> List<Text> {
       if last.turn == first.turn {
         "Nothing after that made any difference."
       } else {
-        "Your last chance was to leave on lap {last.instead.lap}. {last.correction()}"
+        "Your last chance was to leave on lap {last.instead.finish.lap}. {last.correction()}"
       }
     )
   }

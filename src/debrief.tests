@@ -1,7 +1,9 @@
 import random
+import ./drive { Standing, play_turn }
 import ./fixtures { circle, other, outer, pick, player }
 import ./lessons { lessons }
 import ./scene { you }
+import ./turn { has_left }
 
 // The quickest way out is stall, ahead, exit.
 fn assessment(fuel: Size, signals: [Manoeuvre]) -> List<Text> {
@@ -59,6 +61,10 @@ fn number_after(phrase: Str, text: Str) -> Int {
   (word_after(phrase, text) else "").to_int() else panic("a number follows")
 }
 
+fn hinted_signal(edit attempt: Drive) -> Manoeuvre? {
+  best_way(edit attempt.search, attempt.now())?.signal
+}
+
 // Goes back to the turn that the remark names, if it names one, and does as it says. Returns the
 // lap on which you then leave.
 fn lap_by_following(take attempt: Drive, remark: Str) -> Int {
@@ -68,9 +74,7 @@ fn lap_by_following(take attempt: Drive, remark: Str) -> Int {
   }
 
   while not attempt.is_over() {
-    now = attempt.now()
-    advice = attempt.search.advice(now.position, now.fuel) else panic("there's a way out")
-    _ = attempt.signal(advice.signal)
+    _ = attempt.signal(hinted_signal(edit attempt) else panic("there's a way out"))
   }
 
   expect attempt.is_won() and attempt.now().lap() == counted_lap(attempt)
@@ -116,33 +120,53 @@ test "you really could have left on each lap that's named" (signals: List<Manoeu
   var attempt = lessons[each(0, 1, 2)].begin()
   for wanted in signals {
     if attempt.is_over() { break }
-    now = attempt.now()
-    signal = wanted else attempt.search.advice(now.position, now.fuel)?.signal else continue
+    signal = wanted else hinted_signal(edit attempt) else continue
     _ = attempt.signal(signal) catch _ { continue }
   }
 
   _ = checked_assessment(edit attempt)
 }
 
-// Returns the fewest turns in all that you could still be sure of, after each turn from 0.
-fn prospects(edit attempt: Drive) -> List<Int?> {
-  var totals = List<Int?>()
-  for done, standing in [attempt.start] + attempt.turns.map(played => played.after) {
-    if has_left(attempt.search.scene, standing.position) {
-      totals.push(done)
-    } else {
-      totals.push(
-        attempt.search.advice(standing.position, standing.fuel).map(best => done + best.turns)
-      )
-    }
+fn turns_needed(edit search: Search, from: Standing) -> Int? {
+  if has_left(search.scene, from.position) {
+    0
+  } else {
+    search.advice(from.position, from.fuel)?.turns
   }
-
-  totals
 }
 
-// The turns to blame are the first that cost time, and any that threw away the last chance.
+// The fewest turns in all that you could still be sure of, and the earliest lap in that time.
+type Prospect = (Int, Int)
+
+// Follows every signal that loses no time, a turn at a time, and looks at where they all end.
+fn prospect(edit search: Search, from: Standing, done: Int) -> Prospect? {
+  turns = try turns_needed(edit search, from)
+  var reached = Set.of([from])
+  for left in reverse 0..turns {
+    var next = Set<Standing>()
+    for standing in reached {
+      for signal in Manoeuvre.all {
+        // With no fuel to spare, the traffic's search for its reply is short.
+        hurried = Standing { ..standing, fuel: left + 1 }
+        played = play_turn(edit search, hurried, signal) catch _ { continue }
+        if turns_needed(edit search, played.after) == left { next.add(played.after) }
+      }
+    }
+
+    reached = next
+  }
+
+  (done + turns, reached.map(end => end.lap()).min() else panic("a sure way ends"))
+}
+
+// The turns to blame are the first that cost time or a lap, and any that threw away the last
+// chance.
 fn expect_fair_blame(edit attempt: Drive, remarks: [Text]) {
-  totals = prospects(edit attempt)
+  var totals = List<Prospect?>()
+  for done, standing in [attempt.start] + attempt.turns.map(played => played.after) {
+    totals.push(prospect(edit attempt.search, standing, done))
+  }
+
   var due = List<Int>()
   if totals.find_where(total => total != totals[0]) is some(turn) { due.push(turn) }
   if totals.find(none) is some(turn) { _ = due.push_unique(turn) }
@@ -159,9 +183,8 @@ fn expect_fair_blame(edit attempt: Drive, remarks: [Text]) {
 fn drive_with_lapse(edit attempt: Drive, edit rng: random.Rng, lapse: Int, recovery: Int) {
   attempt.restart()
   while not attempt.is_over() {
-    now = attempt.now()
     is_careless = lapse <= attempt.turns.size < recovery
-    hint = if is_careless { none } else { attempt.search.advice(now.position, now.fuel)?.signal }
+    hint = if is_careless { none } else { hinted_signal(edit attempt) }
     _ = attempt.signal(hint else pick(edit rng, Manoeuvre.all)) catch _ { continue }
   }
 }
@@ -170,7 +193,7 @@ test "in every lesson, the assessment of a lapse names true laps and the right t
   set_time_limit(300s)
   var attempt = lessons[each(0..lessons.size)].begin(), rng = random.new(1), said = ""
   said += checked_assessment(edit attempt).join(" ")
-  perfect = prospects(edit attempt)[0] else panic("every lesson can be won")
+  perfect = turns_needed(edit attempt.search, attempt.start) else panic("every lesson can be won")
   for lapse in 0..=perfect {
     for length in [1, 2, attempt.start.fuel] {
       drive_with_lapse(edit attempt, edit rng, lapse, lapse + length)
@@ -213,7 +236,7 @@ test "whichever of the quickest ways you take, the same lap is named" {
   set_time_limit(300s)
   var attempt = lessons[each(0..lessons.size)].begin(), seen = Set<Standing>(), wins = 0
   lap = named_lap(edit attempt)
-  perfect = prospects(edit attempt)[0] else panic("every lesson can be won")
+  perfect = turns_needed(edit attempt.search, attempt.start) else panic("every lesson can be won")
   explore(edit attempt, edit seen, (edit tried) => {
     if tried.is_won() {
       wins += 1

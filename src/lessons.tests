@@ -20,8 +20,8 @@ fn outcomes(scene: Scene, position: Position, signal: Manoeuvre) -> List<Positio
   positions.map(last => your_move(scene, last).after)
 }
 
-// The search only proposes your signals here. Every legal reply is then played out, so this doesn't
-// depend on the search being right.
+// The search only proposes your signals here, and a hint is always one of them. Every legal reply
+// to each is then played out, so this doesn't depend on the search being right.
 test "every lesson can be won on its fuel, whatever the traffic does" {
   set_time_limit(120s)
   index = each(0..lessons.size)
@@ -32,9 +32,10 @@ test "every lesson can be won on its fuel, whatever the traffic does" {
     var next = Set<Position>()
     for position in still_there {
       advice = search.advice(position, lessons[index].fuel - turns) else panic("there's no way out")
-      next.extend(
-        outcomes(scene, position, advice.signal).filter(after => not has_left(scene, after))
-      )
+      expect not advice.signals.is_empty()
+      for signal in advice.signals {
+        next.extend(outcomes(scene, position, signal).filter(after => not has_left(scene, after)))
+      }
     }
 
     still_there = next

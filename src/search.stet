@@ -26,8 +26,8 @@ pub type Search {
       and if bounds.enough is some(enough) { is_sure(@scene, position, enough) }
   }
 
-// The first signal of the quickest sure way out, and the turns that the whole way takes.
-pub data Advice { signal: Manoeuvre, turns: Int }
+// Every signal that begins a quickest sure way out, and the turns that such a way takes.
+pub data Advice { signals: List<Manoeuvre>, turns: Int }
 
 pub fn Search.new(scene: Scene) -> Search {
   turns_on_empty_road = scene.road.distances_to(scene.routes[you].exit, may_go_fast: true)
@@ -36,22 +36,29 @@ pub fn Search.new(scene: Scene) -> Search {
 
 // Returns none if the traffic can keep you there until the fuel runs out.
 pub fn Search.advice(edit self, position: Position, fuel: Int) -> Advice? {
-  // A hint's signal is sure to get you out in the turns that it says.
+  // It lists just the signals that are sure to get you out in the turns that it says.
   claim if result is some(best) {
-    1 <= best.turns <= fuel
-      and position.with_signal(@scene, you, best.signal) is some(signalled)
-      and is_sure_from(@scene, signalled, you + 1, best.turns)
+    1 <= best.turns <= fuel and every signal: Manoeuvre {
+      best.signals.has(signal)
+        == (position.with_signal(@scene, you, signal) is some(signalled)
+          and is_sure_from(@scene, signalled, you + 1, best.turns))
+    }
   }
 
-  // There's no quicker way, and with no hint there's no way at all.
+  // There's no quicker way, and with no advice there's no way at all.
   claim every turns in 1..=fuel {
     if is_sure(@scene, position, turns) { result is some(best) and best.turns <= turns }
   }
 
   for turns in 1..=fuel {
     if not @can_leave(position, turns) { continue }
-    signal = @winning_signal(position, turns) else panic("a way out begins with a signal")
-    return Advice { signal, turns }
+    var signals = List<Manoeuvre>()
+    for signal in signal_order {
+      signalled = position.with_signal(@scene, you, signal) else continue
+      if @beats_traffic(signalled, you + 1, turns) { signals.push(signal) }
+    }
+
+    return Advice { signals, turns }
   }
 
   none
@@ -118,7 +125,7 @@ fn Search.can_leave(edit self, position: Position, turns: Int) -> Bool {
     if bounds.enough is some(enough) and turns >= enough { return true }
   }
 
-  is_enough = @winning_signal(position, turns) is not none
+  is_enough = @has_winning_signal(position, turns)
   edit bounds = @known.get_or_insert(position, Bounds {})
   if is_enough {
     // The search may have come round to this position again, and found a quicker way from it.
@@ -130,24 +137,18 @@ fn Search.can_leave(edit self, position: Position, turns: Int) -> Bool {
   is_enough
 }
 
-fn Search.winning_signal(edit self, position: Position, turns: Int) -> Manoeuvre? {
-  claim if result is some(signal) {
+fn Search.has_winning_signal(edit self, position: Position, turns: Int) -> Bool {
+  claim result == any signal: Manoeuvre {
     position.with_signal(@scene, you, signal) is some(signalled)
       and is_sure_from(@scene, signalled, you + 1, turns)
   }
 
-  claim every signal: Manoeuvre {
-    if result is none and position.with_signal(@scene, you, signal) is some(signalled) {
-      not is_sure_from(@scene, signalled, you + 1, turns)
-    }
-  }
-
   for signal in signal_order {
     signalled = position.with_signal(@scene, you, signal) else continue
-    if @beats_traffic(signalled, you + 1, turns) { return signal }
+    if @beats_traffic(signalled, you + 1, turns) { return true }
   }
 
-  none
+  false
 }
 
 // This is `can_leave` for partway through a turn, when `who` is the next to move.

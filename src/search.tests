@@ -51,7 +51,9 @@ test "it agrees with plain minimax, for you and for the traffic" (
     longest = outcomes(scene, signalled).map(next => plain_turns(scene, next, fuel - 1)).max()
     chosen = your_move(scene, search.reply(signalled, fuel)[1].after).after
     expect plain_turns(scene, chosen, fuel - 1) == longest
-    if advice is some(best) and best.signal == signal { expect longest == best.turns - 1 }
+    if advice is some(best) {
+      expect best.signals.has(signal) == (longest == best.turns - 1)
+    }
   }
 }
 
@@ -60,5 +62,5 @@ test "a stall lets the car in front clear the exit" {
   start = Position.at_start_of(scene)
   var search = Search.new(scene)
   expect search.advice(start, 2) is none
-  expect search.advice(start, 3) == Advice { signal: :stall, turns: 3 }
+  expect search.advice(start, 3) == Advice { signals: [:stall], turns: 3 }
 }

@@ -11,6 +11,7 @@ import ./position { Manoeuvre }
 import ./rule_book { Rule, explain }
 import ./scene { you }
 import ./small_talk
+import ./way_out { best_way }
 
 const help: List<Text> = [
   "You are @. Leave by the *STARRED* exit before the fuel runs out. Each turn you",
@@ -154,12 +155,12 @@ fn Session.undo(edit self, edit output: Page) {
 
 fn Session.hint(edit self, edit output: Page) {
   now = @attempt.now()
-  advice = @attempt.search.advice(now.position, now.fuel) else return output.say(
+  way = best_way(edit @attempt.search, now) else return output.say(
     `"There is no way out from here, on this fuel." Try 'undo' or 'give up'.`
   )
 
-  turns = advice.turns.with_noun("turn", "turns")
-  output.say("\"I would signal {advice.signal.name}. We could be out in {turns}.\"")
+  turns = (now.fuel - way.finish.fuel_left).with_noun("turn", "turns")
+  output.say("\"I would signal {way.signal.name}. We could be out in {turns}.\"")
 }
 
 fn Session.conclude(edit self, edit output: Page) {

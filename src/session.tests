@@ -140,7 +140,7 @@ test "whatever is typed, the answer fits the terminal and ends with a question" 
   }
 }
 
-test "following the hints wins each lesson, on pages that fit the terminal" {
+test "following the hints wins each lesson without a fault, on pages that fit the terminal" {
   set_time_limit(120s)
   var game = Session.new(each(0..lessons.size)), lines = game.greet().lines
   while not game.is_over() {
@@ -151,6 +151,7 @@ test "following the hints wins each lesson, on pages that fit the terminal" {
   }
 
   expect game.attempt.is_won() and lines.all(line => line.size < 80)
+  expect lines.any(line => line.ends_with(`. You did."`))
 }
 
 test "in lesson 4, a stall pins the bus where it shuts an entrance" {
@@ -204,9 +205,8 @@ test "nor does one in the last lesson" {
   for line in ["a a", "undo", "f", "retry"] { _ = game.respond(line) }
   _ = game.hinted_signal()
   for _ in 0..12 {
-    now = game.attempt.now()
-    advice = game.attempt.search.advice(now.position, now.fuel) else panic("there's a way out")
-    _ = game.respond(advice.signal.name)
+    way = best_way(edit game.attempt.search, game.attempt.now()) else panic("there's a way out")
+    _ = game.respond(way.signal.name)
   }
 
   game.wander(1, 16, ["hint", "hint", "a", "f", "e", "undo"])

@@ -1,0 +1,76 @@
+// The way out that the instructor has in mind, for his hints and his assessment alike.
+//
+// It's the quickest sure way. Two can be equally quick and end on different laps, as when going
+// round once more takes as long as queueing, and then it's the one with the earlier lap.
+import ./drive { Standing, play_turn }
+import ./perfect_play { is_sure, is_sure_from }
+import ./position { Manoeuvre }
+import ./scene { you }
+import ./search { Search }
+import ./turn { has_left }
+
+pub data Finish { lap: Int, fuel_left: Int }
+
+// `signal` is the first.
+pub data Way { signal: Manoeuvre, finish: Finish }
+
+// Returns none if the traffic can keep you there until the fuel runs out.
+pub fn best_way(edit search: Search, from: Standing) -> Way? {
+  // Its signal is sure to get you out with the fuel that it says.
+  claim if result is some(way) {
+    0 <= way.finish.fuel_left < from.fuel
+      and from.position.with_signal(search.scene, you, way.signal) is some(signalled)
+      and is_sure_from(search.scene, signalled, you + 1, from.fuel - way.finish.fuel_left)
+  }
+
+  // There's no quicker way, and with none there's no way at all.
+  claim every turns in 1..=from.fuel {
+    if is_sure(search.scene, from.position, turns) {
+      result is some(way) and from.fuel - way.finish.fuel_left <= turns
+    }
+  }
+
+  advice = try search.advice(from.position, from.fuel)
+  var laps = Map<Standing, Int>()
+  (signal, lap) = earliest_of(edit search, edit laps, from, advice.signals)
+  Way { signal, finish: Finish { lap, fuel_left: from.fuel - advice.turns } }
+}
+
+// Returns how the best way ends, or how you left if you have.
+pub fn best_finish(edit search: Search, from: Standing) -> Finish? {
+  if has_left(search.scene, from.position) {
+    return Finish { lap: from.lap(), fuel_left: from.fuel }
+  }
+
+  best_way(edit search, from)?.finish
+}
+
+// Of the signals that begin a quickest way, returns the first that leads to the earliest lap, and
+// that lap. `laps` has the answer for each standing that has been tried.
+fn earliest_of(
+  edit search: Search,
+  edit laps: Map<Standing, Int>,
+  from: Standing,
+  signals: [Manoeuvre],
+) -> (Manoeuvre, Int) {
+  claim search.scene == old search.scene and signals.has(result.0)
+
+  var choices = List<(Manoeuvre, Int)>()
+  for signal in signals {
+    played = play_turn(edit search, from, signal) catch _ { panic("advice is legal") }
+    choices.push((signal, earliest_lap(edit search, edit laps, played.after)))
+  }
+
+  choices.min_by(((_, lap)) => lap) else panic("a way out begins with a signal")
+}
+
+fn earliest_lap(edit search: Search, edit laps: Map<Standing, Int>, from: Standing) -> Int {
+  claim search.scene == old search.scene
+
+  if has_left(search.scene, from.position) { return from.lap() }
+  if laps.get(from) is some(lap) { return lap }
+  advice = search.advice(from.position, from.fuel) else panic("a sure way stays sure")
+  (_, lap) = earliest_of(edit search, edit laps, from, advice.signals)
+  laps[from] = lap
+  lap
+}
