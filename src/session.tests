@@ -79,6 +79,13 @@ test "the whole rule book can be read, under the numbers that refusals cite" {
   }
 }
 
+test "the book allows what a tractor does off the board, which is to come back without a rest" {
+  expect answer(5, ["a a", "a"]).has("The tractor drives off, having forgotten something.")
+  expect answer(5, ["a a a", "a"]).has("The tractor is back at the Top Field entrance.")
+  expect Rule.vehicle.wording().contains("rests for a turn after every move that ends on the board")
+  expect Rule.exit.wording().contains("returns to its entrance on its next turn")
+}
+
 test "a lesson starts afresh after giving up" {
   expect answer(2, ["a", "give up", each("retry", "lesson 2")]).last() == answer(2, ["look"]).last()
 }
