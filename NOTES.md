@@ -23,7 +23,6 @@
 - A move that breaks several rules is explained by just one of them. Once the move that rule 3 or 8
   asks for is blocked, it's rule 9 that forbids a different one.
 - A move is towards an exit if it leaves fewer spaces to drive there.
-- A bus at an entrance fills just that space, and a tractor doesn't rest while it's off the board.
 - Every turn burns one unit of fuel, even a wait or a stall. Leaving on the last unit is a win.
 - A lap is eight spaces driven on any roundabouts. Lesson 1 starts on lap 12, and the rest on lap 1.
 - Several signals on one line stop at the first that's refused or blocked. A blank line shows the

@@ -19,14 +19,14 @@ pub fn Rule.number(self) -> Int { Int(self) + 1 }
 pub fn Rule.wording(self) -> Str {
   match self {
     :road => "Follow the road. Go clockwise, one space ahead. On a roundabout you may instead go fast (two spaces), change lane (one forward and across), or exit from a # space."
-    :vehicle => "Know your vehicle. Only cars and learners go fast or change lane. A bus fills two spaces. A tractor rests for a turn after every move."
+    :vehicle => "Know your vehicle. Only cars and learners go fast or change lane. A bus fills two spaces, unless half of it is off the board. A tractor rests for a turn after every move that ends on the board."
     :signal => "Signal. A learner signals each move a turn before making it, and must then make it if it's legal. Everyone else moves in between, in the order listed."
     :clear => "Keep clear. Never drive into or through an occupied space."
     :give_way => "Give way. Don't join a roundabout while anything is in the # space just before your entrance."
     :room => "Leave learners room. Don't join, or change lane, into a space that a learner has signalled to use. A bus may not draw level with a learner."
     :hearse => "Show respect. Never drive into or through the space beside a hearse."
-    :exit => "Take your exit. Leave the board only by your own exit, and make no move that isn't towards it while one that is would be legal. The pupil under instruction is excused the second part. Traffic that has left spends a turn away, and returns to its entrance as soon as that's free."
-    :moving => "Keep moving. If the move that rule 3 or 8 asks for isn't legal, go one space ahead, and if that isn't either, wait. You may also choose to wait: at an entrance for as long as you like, on a crossing (=) for the one turn after arriving, and in a hearse for one turn after any move."
+    :exit => "Take your exit. Leave the board only by your own exit, and make no move that isn't towards it while one that is would be legal. The pupil under instruction is excused the second part. Traffic that has left returns to its entrance on its next turn, or else as soon as that's free."
+    :moving => "Keep moving. If the move that rule 3 or 8 asks for isn't legal, go one space ahead, and if that isn't either, wait. You may also choose to wait: at an entrance for as long as you like, on a crossing (=) for the one turn after arriving, and in a hearse for one turn after any move that ends on the board."
     :stalling => "Stall considerately. A learner may stall for a turn, as often as the battery allows, anywhere on a roundabout but a # space."
   }
 }
