@@ -5,14 +5,17 @@
   you make the manoeuvre.
 - "Several turns ahead" is read as every turn that the fuel allows, so the traffic plays perfectly.
 - "The lap on which you could have left" is read as the lap on which the quickest sure way out ends,
-  and the earliest such lap if several ways are as quick.
+  and the earliest such lap if several ways are as quick. Should a slower way with an earlier lap
+  count? It would only change the "last chance", and only in lesson 9. After `a a s f` that's given
+  as lap 4, though one turn more could have made it lap 3.
+- "Keeps you circling" is read as for the most turns, so the traffic doesn't try to add laps.
 
 ## Rules that must always hold
 1. I can win every lesson before the fuel runs out, whatever the traffic does.
 2. The traffic never breaks a rule in the book that I can read, and the same book judges me.
 3. No two vehicles are ever in the same space.
 4. I do what I signalled, and if I can't, I'm told which rule stopped me.
-5. The traffic never lets me out sooner than it has to.
+5. The traffic never lets me out in fewer turns than it has to.
 6. When the instructor says that I could have left on some lap, I really could have. I couldn't have
    left before the first lap that he names.
 

@@ -61,12 +61,14 @@ These hold for any road and any position, in calls that don't panic.
 **Perfect play**
 - The search agrees with plain minimax over every legal move (src/perfect_play.stet), at any depth
   and whatever it was asked before.
-- So the traffic never lets you out sooner than it has to. The signal that the instructor picks begins
-  a quickest sure way out, and he only has none if there's no sure way on that fuel.
+- So the traffic never lets you out in fewer turns than it has to.
+- The signal that the instructor picks begins a quickest sure way out. He only has none if there's
+  no sure way on that fuel.
 
 **Where the proofs stop**
 - They take the road's table as given: which space is ahead, which is beside, where an exit turns
   off and which space has priority. They also take each driver's entrance, exit and start as given.
+- They count turns, and say nothing about laps.
 - They're about reasons and moves, and not the words that are printed for them.
 
 ## What's only tested
@@ -82,7 +84,7 @@ These hold for any road and any position, in calls that don't panic.
   Every lesson is driven with a lapse at each turn, and replayed with the instructor's correction.
 - You couldn't have left before the first lap that he names. In every lesson, all possible drives
   are followed as far as that lap.
-- Counting laps, the narration, the board and the commands.
+- Counting laps, telling that a lesson is won or lost, the narration, the board and the commands.
 
 ## What's checked as it runs
 The game stops if one of these is false.
