@@ -1,14 +1,7 @@
 # Notes
 
 ## Open questions about the spec
-- "A turn before" is read as: you signal, all of the traffic takes its turn knowing that, and then
-  you make the manoeuvre.
-- "Several turns ahead" is read as every turn that the fuel allows, so the traffic plays perfectly.
-- "The lap on which you could have left" is read as the lap on which the quickest sure way out ends,
-  and the earliest such lap if several ways are as quick. Should a slower way with an earlier lap
-  count? It would only change the "last chance", and only in lesson 9. After `a a s f` that's given
-  as lap 4, though one turn more could have made it lap 3.
-- "Keeps you circling" is read as for the most turns, so the traffic doesn't try to add laps.
+None.
 
 ## Rules that must always hold
 1. I can win every lesson before the fuel runs out, whatever the traffic does.
@@ -18,9 +11,18 @@
 5. The traffic never lets me out in fewer turns than it has to.
 6. When the instructor says that I could have left on some lap, I really could have. I couldn't have
    left before the first lap that he names.
+7. The sheet adds up. When I win, par plus the turns that it says I lost is exactly the turns that I
+   drove.
+8. A block is called foiled just when it really was illegal and really would have held me up.
+9. `sheet` and `show` change nothing: every later answer is as if I hadn't asked.
 
 ## Other rules that a player would notice
 - The rules of the road are the ten that the `rules` command prints.
+- You signal, all of the traffic takes its turn knowing that, and then you make the manoeuvre.
+- The traffic looks ahead through every turn that the fuel allows, so it plays perfectly. It plays
+  to keep you for the most turns, and doesn't try to add laps.
+- The lap on which you could have left is the one on which the quickest sure way out ends, and the
+  earliest if several are as quick. A slower way never counts, even with an earlier lap.
 - A signal that could never be legal from where you are is refused at once, and costs nothing. One
   that the traffic blocks costs the turn.
 - A move that breaks several rules is explained by just one of them. Once the move that rule 3 or 8
@@ -34,5 +36,23 @@
 - The assessment names the first signal that cost you time or a lap, and the last chance if you
   threw one away. It only counts turns that weren't taken back, and ignores hints.
 - A hint follows the same way out as the assessment, so a signal that was hinted is never blamed.
+- The prompt names the turn to come, counting from 1.
+- `sheet`, `back` and `show` work in or after a lesson. Their N is a whole number from 1 up, however
+  large, or the line isn't recognised.
+- `sheet` lists each turn that wasn't taken back, with its signal and whether that was refused, and
+  then par, which is the lesson's quickest sure win. With no turns, it only says so.
+- A turn is marked, with its hint, if it made the quickest sure way out worse: it lost the lesson,
+  or else cost turns, or else cost laps. Nothing is marked after the lesson is lost.
+- `back N` returns to just before the signal on turn N, as enough undos would, and reopens a lesson
+  that's over. Plain `back` picks the latest marked turn. With no such turn, nothing changes.
+- `show` follows the hints from where you are, against the traffic's real replies. If the lesson is
+  over or has no sure way out, it starts from the first marked turn, or else from turn 1. `show N`
+  stops after N turns, but still gives the whole way's lap. There's no small talk in it.
+- `show` lists every foiled block, in the order of `why` and with its reason. That's another
+  driver's ahead, fast, lane or exit that was illegal when its move came, and broke none of rules 1,
+  2 and 4, whichever rule `why` cites. Had that one move been allowed, you couldn't have been sure
+  of leaving in the turns that the hint promised.
+- After a move that's only supposed, everyone keeps the rules. A vehicle that took a wrong exit
+  leaves and returns as usual, and the second learner gives any legal signal.
 - Every lesson is open from the start, and nothing is saved.
 - The end of the input quits, with exit code 0.
