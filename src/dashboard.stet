@@ -33,9 +33,10 @@ fn legend(scene: Scene, who: Size, vehicle: Vehicle) -> Text {
   "  {Char(board.symbol(scene, who))}  {name.pad_end(13)}  {notes.join(", ")}"
 }
 
-pub fn prompt(scene: Scene, standing: Standing) -> Text {
+// `turn` is the one to come, counted from 1.
+pub fn prompt(scene: Scene, standing: Standing, turn: Int) -> Text {
   vehicle = standing.position.vehicles[you]
   signals = Manoeuvre.all.filter(signal => signal_refusal(scene, you, vehicle, signal) is none)
   names = signals.map(signal => signal.name).join(", ")
-  "Lap {standing.lap()}, fuel {standing.fuel}. Your signal? ({names})"
+  "Turn {turn}, lap {standing.lap()}, fuel {standing.fuel}. Your signal? ({names})"
 }

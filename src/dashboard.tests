@@ -4,13 +4,13 @@ import ./road { Place }
 
 fn prompt_at(start: Place) -> Text {
   scene = circle([player(start)])
-  prompt(scene, Drive.new(scene, 5).start)
+  prompt(scene, Drive.new(scene, 5).start, 1)
 }
 
 test "the prompt offers just the signals that are legal" {
-  expect prompt_at(outer(1)) == "Lap 1, fuel 5. Your signal? (ahead, fast, lane, stall)"
-  expect prompt_at(outer(2)) == "Lap 1, fuel 5. Your signal? (ahead, fast, lane, exit)"
-  expect prompt_at(:entrance(0, :west)) == "Lap 1, fuel 5. Your signal? (ahead, wait)"
+  expect prompt_at(outer(1)) == "Turn 1, lap 1, fuel 5. Your signal? (ahead, fast, lane, stall)"
+  expect prompt_at(outer(2)) == "Turn 1, lap 1, fuel 5. Your signal? (ahead, fast, lane, exit)"
+  expect prompt_at(:entrance(0, :west)) == "Turn 1, lap 1, fuel 5. Your signal? (ahead, wait)"
 }
 
 test "the legend says who has to stand still next, and who may" {

@@ -196,6 +196,6 @@ fn Session.prompt(self, edit output: Page) {
   if @is_over() {
     output.say("What now? (next, retry, undo, why, lessons, quit)")
   } else {
-    output.say(dashboard.prompt(@attempt.search.scene, @attempt.now()))
+    output.say(dashboard.prompt(@attempt.search.scene, @attempt.now(), @attempt.turns.size + 1))
   }
 }

@@ -16,14 +16,14 @@ test "a signal that's refused is explained, and takes no turn" {
     "You can't signal lane: this roundabout has only one lane (rule 1).",
     "The rest of your signals are set aside.",
     "",
-    "Lap 12, fuel 24. Your signal? (ahead, fast)",
+    "Turn 1, lap 12, fuel 24. Your signal? (ahead, fast)",
   ]
 }
 
 test "a line of signals stops at the first that's blocked" {
   lines = answer(1, ["a a e a a"])
   expect lines.has("Your 'exit' is refused: the Micra is in the way (rule 4).")
-  expect lines.last() == "Lap 12, fuel 21. Your signal? (ahead, fast)"
+  expect lines.last() == "Turn 4, lap 12, fuel 21. Your signal? (ahead, fast)"
 }
 
 test "the fuel runs out, and the lesson stays over until it's tried again" {
@@ -31,7 +31,8 @@ test "the fuel runs out, and the lesson stays over until it's tried again" {
   expect answer(1, [circling])
     .has("The fuel runs out on lap 15. The traffic goes carefully round you.")
   expect answer(1, [circling, "a"])[0] == "This lesson is over."
-  expect answer(1, [circling, "retry"]).last() == "Lap 12, fuel 24. Your signal? (ahead, fast)"
+  expect answer(1, [circling, "retry"]).last()
+    == "Turn 1, lap 12, fuel 24. Your signal? (ahead, fast)"
 }
 
 test "the legend shows the other learner's signal" {
@@ -92,8 +93,9 @@ test "a lesson starts afresh after giving up" {
 
 test "undo takes back a turn, or giving up" {
   expect answer(1, ["undo"])[0] == "There's nothing to take back."
-  expect answer(1, ["a a", "undo"]).last() == "Lap 12, fuel 23. Your signal? (ahead, fast)"
-  expect answer(1, ["a", "give up", "undo"]).last() == "Lap 12, fuel 23. Your signal? (ahead, fast)"
+  expect answer(1, ["a a", "undo"]).last() == "Turn 2, lap 12, fuel 23. Your signal? (ahead, fast)"
+  expect answer(1, ["a", "give up", "undo"]).last()
+    == "Turn 2, lap 12, fuel 23. Your signal? (ahead, fast)"
 }
 
 test "giving up ends the lesson with an assessment" {
