@@ -11,6 +11,7 @@ pub type Command =
   | give_up
   | hint
   | why
+  | sheet
   | look
   | rules
   | help
@@ -29,6 +30,7 @@ pub fn parse(line: Str) -> Command? {
     ["give", "up"] => :give_up
     ["hint"] => :hint
     ["why"] => :why
+    ["sheet"] => :sheet
     ["rules"] => :rules
     ["help"] | ["?"] => :help
     ["quit"] | ["q"] => :quit

@@ -2,7 +2,10 @@ import random
 import ./drive { Standing, play_turn }
 import ./fixtures { circle, other, outer, pick, player }
 import ./lessons { lessons }
+import ./position { Manoeuvre }
 import ./scene { you }
+import ./search { Search }
+import ./sheet
 import ./turn { has_left }
 
 // The quickest way out is stall, ahead, exit.
@@ -159,14 +162,19 @@ fn prospect(edit search: Search, from: Standing, done: Int) -> Prospect? {
   (done + turns, reached.map(end => end.lap()).min() else panic("a sure way ends"))
 }
 
-// The turns to blame are the first that cost time or a lap, and any that threw away the last
-// chance.
-fn expect_fair_blame(edit attempt: Drive, remarks: [Text]) {
+// Returns the prospect at the start, and after each turn.
+fn prospects(edit attempt: Drive) -> List<Prospect?> {
   var totals = List<Prospect?>()
   for done, standing in [attempt.start] + attempt.turns.map(played => played.after) {
     totals.push(prospect(edit attempt.search, standing, done))
   }
 
+  totals
+}
+
+// The turns to blame are the first that cost time or a lap, and any that threw away the last
+// chance.
+fn expect_fair_blame(attempt: Drive, totals: [Prospect?], remarks: [Text]) {
   var due = List<Int>()
   if totals.find_where(total => total != totals[0]) is some(turn) { due.push(turn) }
   if totals.find(none) is some(turn) { _ = due.push_unique(turn) }
@@ -175,6 +183,39 @@ fn expect_fair_blame(edit attempt: Drive, remarks: [Text]) {
   expect blames.map(blame => number_after("On turn ", blame)) == due
   for index, blame in blames {
     expect word_after("you signalled ", blame) == attempt.turns[due[index] - 1].signal.name
+  }
+}
+
+fn mark_due(earlier: Prospect?, later: Prospect?) -> Text? {
+  (turns, lap) = try earlier
+  (turns_now, lap_now) = later else return "Lost the lesson."
+  if turns_now > turns {
+    return "Cost {(turns_now - turns).with_noun("turn", "turns")}."
+  }
+
+  if lap_now > lap { "Cost {(lap_now - lap).with_noun("lap", "laps")}." } else { none }
+}
+
+// Each row has the mark that's due, and a win's printed numbers add up.
+fn expect_fair_sheet(edit attempt: Drive, totals: [Prospect?]) {
+  lines = sheet.write(edit attempt)
+  expect lines.size == attempt.turns.size + 1
+  for index, played in attempt.turns {
+    var due = "{index + 1}. {played.signal.name}"
+    due += if played.yours.manoeuvre == played.signal { "." } else { ", refused." }
+    if mark_due(totals[index], totals[index + 1]) is some(mark) {
+      hint = best_way(edit attempt.search, played.before) else panic("there was a way out")
+      due += " {mark} The signal was {hint.signal.name}."
+    }
+
+    expect lines[index].trim_start() == due
+  }
+
+  par = number_after("Par is ", lines[attempt.turns.size])
+  costs = lines.filter(line => line.contains("Cost ") and line.contains(" turn"))
+  expect par == totals[0]?.0
+  if attempt.is_won() {
+    expect par + costs.sum(line => number_after("Cost ", line)) == attempt.turns.size
   }
 }
 
@@ -189,7 +230,7 @@ fn drive_with_lapse(edit attempt: Drive, edit rng: random.Rng, lapse: Int, recov
   }
 }
 
-test "in every lesson, the assessment of a lapse names true laps and the right turns" {
+test "in every lesson, the assessment and the sheet are true to each lapse" {
   set_time_limit(300s)
   var attempt = lessons[each(0..lessons.size)].begin(), rng = random.new(1), said = ""
   said += checked_assessment(edit attempt).join(" ")
@@ -198,7 +239,9 @@ test "in every lesson, the assessment of a lapse names true laps and the right t
     for length in [1, 2, attempt.start.fuel] {
       drive_with_lapse(edit attempt, edit rng, lapse, lapse + length)
       remarks = checked_assessment(edit attempt)
-      expect_fair_blame(edit attempt, remarks)
+      totals = prospects(edit attempt)
+      expect_fair_blame(attempt, totals, remarks)
+      expect_fair_sheet(edit attempt, totals)
       said += remarks.join(" ")
     }
   }

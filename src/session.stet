@@ -10,6 +10,7 @@ import ./page { Page }
 import ./position { Manoeuvre }
 import ./rule_book { Rule, explain }
 import ./scene { you }
+import ./sheet
 import ./small_talk
 import ./way_out { best_way }
 
@@ -29,6 +30,7 @@ const help: List<Text> = [
   "  rules     the ten rules that everyone obeys",
   "  why       what each driver could and couldn't have done last turn",
   "  hint      ask the instructor",
+  "  sheet     your turns so far, and what each one cost",
   "  look      the board again",
   "  undo      take back a turn",
   "  give up   end the lesson, and hear how it went",
@@ -95,6 +97,7 @@ fn Session.obey(edit self, order: Command, edit output: Page) {
       some(played) => output.show(narration.verdicts(@attempt.search.scene, played))
       none => output.say("Nobody has moved yet.")
     }
+    :sheet => output.show(sheet.write(edit @attempt))
     :look => @look(edit output)
     :rules => for rule in Rule.all {
       output.say(rule.wording(), "{"{rule.number()}".pad_start(2)}. ")
@@ -194,7 +197,7 @@ fn Session.look(self, edit output: Page) {
 fn Session.prompt(self, edit output: Page) {
   output.gap()
   if @is_over() {
-    output.say("What now? (next, retry, undo, why, lessons, quit)")
+    output.say("What now? (next, retry, sheet, undo, why, lessons, quit)")
   } else {
     output.say(dashboard.prompt(@attempt.search.scene, @attempt.now(), @attempt.turns.size + 1))
   }

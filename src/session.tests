@@ -130,7 +130,12 @@ test "why shows that the block was illegal" {
   expect answer(1, ["a a f f f", "why"]).has("  ahead  no, it must give way to you (rule 5)")
 }
 
-type Typed = signal(Manoeuvre) | undo | hint | why | retry | give_up
+test "the sheet leaves out what was taken back, and can be read after the lesson" {
+  expect answer(1, ["a a e", "undo", "give up", "sheet"]).first_items(3)
+    == [" 1. ahead.", " 2. ahead.", "Par is 7 turns."]
+}
+
+type Typed = signal(Manoeuvre) | undo | hint | why | sheet | retry | give_up
 
 test "whatever is typed, the answer fits the terminal and ends with a question" (
   typed: List<Typed>,
@@ -140,7 +145,7 @@ test "whatever is typed, the answer fits the terminal and ends with a question" 
     line: Text = match entry {
       :signal(signal) => signal.name
       :give_up => "give up"
-      :undo | :hint | :why | :retry => "{entry}".trim_prefix(":")
+      :undo | :hint | :why | :sheet | :retry => "{entry}".trim_prefix(":")
     }
 
     lines = game.respond(line).lines
