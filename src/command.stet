@@ -1,6 +1,9 @@
 // Reads what the player typed.
 import ./position { Manoeuvre }
 
+// A turn, or a number of turns.
+pub type Count = Int where it >= 1
+
 pub type Command =
   | signals(List<Manoeuvre>)
   | lesson(Int)
@@ -8,6 +11,7 @@ pub type Command =
   | next
   | retry
   | undo
+  | back(Count?)
   | give_up
   | hint
   | why
@@ -27,6 +31,8 @@ pub fn parse(line: Str) -> Command? {
     ["next"] => :next
     ["retry"] => :retry
     ["undo"] | ["u"] => :undo
+    ["back"] => :back(none)
+    ["back", number] => :back(try parse_count(number))
     ["give", "up"] => :give_up
     ["hint"] => :hint
     ["why"] => :why
@@ -41,6 +47,11 @@ pub fn parse(line: Str) -> Command? {
   }
 }
 
+// A number that's too large to hold is still a number, and is just more turns than any lesson has.
+fn parse_count(word: Str) -> Count? {
+  Count.of(try word.trim_prefix("+").bytes.parse_size_clamped())
+}
+
 // A signal is its name or its first letter.
 fn parse_signal(word: Str) -> Manoeuvre? {
   Manoeuvre.all.first_where(signal => word == signal.name or word == signal.name.first_bytes(1))
@@ -51,3 +62,5 @@ expect parse("lesson 3") == :lesson(3)
 expect parse("") == :look
 expect parse("ahead reverse") is none
 expect parse("lesson three") is none
+expect parse("Back 07") == :back(7) and parse("back +7") == :back(7)
+expect parse("back {each("0", "-1", "1.5", "++1", "one", "1 2")}") is none

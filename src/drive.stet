@@ -133,4 +133,15 @@ pub fn Drive.signal(edit self, signal: Manoeuvre) -> Turn {
 // Takes back the last turn. Returns false if there wasn't one.
 pub fn Drive.undo(edit self) -> Bool { @turns.pop() is not none }
 
+// Takes back this turn, counted from 1, and all after it. Returns false if it hasn't been driven.
+pub fn Drive.go_back_to(edit self, turn: Int) -> Bool {
+  require turn >= 1
+  claim result == (turn <= (old @turns).size)
+  claim @turns == if result { (old @turns)[..turn - 1] } else { old @turns }
+
+  if turn > @turns.size { return false }
+  @turns.truncate(turn - 1)
+  true
+}
+
 pub fn Drive.restart(edit self) { @turns.clear() }

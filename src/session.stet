@@ -11,6 +11,7 @@ import ./position { Manoeuvre }
 import ./rule_book { Rule, explain }
 import ./scene { you }
 import ./sheet
+import ./slips { slips }
 import ./small_talk
 import ./way_out { best_way }
 
@@ -33,6 +34,7 @@ const help: List<Text> = [
   "  sheet     your turns so far, and what each one cost",
   "  look      the board again",
   "  undo      take back a turn",
+  "  back      return to the latest marked turn, or 'back 3' to turn 3",
   "  give up   end the lesson, and hear how it went",
   "  retry     this lesson from the start",
   "  next      the next lesson",
@@ -88,6 +90,11 @@ fn Session.obey(edit self, order: Command, edit output: Page) {
       @brief(edit output)
     }
     :undo => @undo(edit output)
+    :back(some(turn)) => @go_back_to(turn, edit output)
+    :back(none) => match slips(edit @attempt.search, @attempt.turns).last() {
+      some(latest) => @go_back_to(latest.turn, edit output)
+      none => output.say(`"I have nothing marked."`)
+    }
     :give_up => {
       @has_given_up = true
       @conclude(edit output)
@@ -146,12 +153,18 @@ fn Session.take_turn(edit self, signal: Manoeuvre, edit output: Page) -> Bool {
 }
 
 fn Session.undo(edit self, edit output: Page) {
-  if @has_given_up {
-    @has_given_up = false
-  } else if not @attempt.undo() {
-    return output.say("There's nothing to take back.")
-  }
+  // Giving up is taken back first, like a turn of its own.
+  if not (@has_given_up or @attempt.undo()) { return output.say("There's nothing to take back.") }
+  @resume(edit output)
+}
 
+fn Session.go_back_to(edit self, turn: Int, edit output: Page) {
+  if not @attempt.go_back_to(turn) { return output.say("There's no such turn to go back to.") }
+  @resume(edit output)
+}
+
+fn Session.resume(edit self, edit output: Page) {
+  @has_given_up = false
   output.say(`"We'll say that didn't happen."`)
   @look(edit output)
 }
@@ -197,7 +210,7 @@ fn Session.look(self, edit output: Page) {
 fn Session.prompt(self, edit output: Page) {
   output.gap()
   if @is_over() {
-    output.say("What now? (next, retry, sheet, undo, why, lessons, quit)")
+    output.say("What now? (next, retry, sheet, back, undo, why, lessons, quit)")
   } else {
     output.say(dashboard.prompt(@attempt.search.scene, @attempt.now(), @attempt.turns.size + 1))
   }

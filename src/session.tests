@@ -135,7 +135,38 @@ test "the sheet leaves out what was taken back, and can be read after the lesson
     == [" 1. ahead.", " 2. ahead.", "Par is 7 turns."]
 }
 
-type Typed = signal(Manoeuvre) | undo | hint | why | sheet | retry | give_up
+// The drive is still going, or won, or lost, and may have been given up.
+test "going back is the same as enough undos" {
+  var game = Session.new(0)
+  _ = game.respond(each("a a e", "a a f f f f e", "a ".repeat(24)))
+  if each(false, true) { _ = game.respond("give up") }
+
+  var undone = copy game
+  for turn in reverse 1..=game.attempt.turns.size {
+    var returned = copy game, lines = List<Text>()
+    while undone.attempt.turns.size >= turn { lines = undone.respond("undo").lines }
+    expect returned.respond("back {turn}").lines == lines
+    expect returned.attempt.turns == undone.attempt.turns and not returned.is_over()
+  }
+}
+
+test "plain back picks the latest marked turn, and then the one before" {
+  circling = "a ".repeat(20)
+  expect answer(2, [circling, "back"]) == answer(2, [circling, "back 16"])
+  expect answer(2, [circling, "back", "back"]) == answer(2, [circling, "back 9"])
+}
+
+test "with nowhere to go back to, a lesson that was given up stays over" {
+  (line, refusal) = each(
+    ("back", `"I have nothing marked."`),
+    ("back 2", "There's no such turn to go back to."),
+    ("back 99999999999999999999", "There's no such turn to go back to."),
+  )
+  expect answer(1, ["a", "give up", line])[0] == refusal
+  expect answer(1, ["a", "give up", line, "sheet"]) == answer(1, ["a", "give up", "sheet"])
+}
+
+type Typed = signal(Manoeuvre) | undo | back | hint | why | sheet | retry | give_up
 
 test "whatever is typed, the answer fits the terminal and ends with a question" (
   typed: List<Typed>,
@@ -145,7 +176,7 @@ test "whatever is typed, the answer fits the terminal and ends with a question" 
     line: Text = match entry {
       :signal(signal) => signal.name
       :give_up => "give up"
-      :undo | :hint | :why | :sheet | :retry => "{entry}".trim_prefix(":")
+      :undo | :back | :hint | :why | :sheet | :retry => "{entry}".trim_prefix(":")
     }
 
     lines = game.respond(line).lines
