@@ -16,6 +16,7 @@ pub type Command =
   | hint
   | why
   | sheet
+  | show(Count?)
   | look
   | rules
   | help
@@ -37,6 +38,8 @@ pub fn parse(line: Str) -> Command? {
     ["hint"] => :hint
     ["why"] => :why
     ["sheet"] => :sheet
+    ["show"] => :show(none)
+    ["show", number] => :show(try parse_count(number))
     ["rules"] => :rules
     ["help"] | ["?"] => :help
     ["quit"] | ["q"] => :quit
@@ -63,4 +66,5 @@ expect parse("") == :look
 expect parse("ahead reverse") is none
 expect parse("lesson three") is none
 expect parse("Back 07") == :back(7) and parse("back +7") == :back(7)
-expect parse("back {each("0", "-1", "1.5", "++1", "one", "1 2")}") is none
+expect parse("show") == :show(none) and parse("show 2") == :show(2)
+expect parse("{each("back", "show")} {each("0", "-1", "1.5", "++1", "one", "1 2")}") is none

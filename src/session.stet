@@ -3,6 +3,7 @@ import ./board
 import ./command { Command }
 import ./dashboard
 import ./debrief
+import ./demonstration { demonstrate }
 import ./drive { Drive }
 import ./lessons { lessons }
 import ./narration
@@ -32,6 +33,7 @@ const help: List<Text> = [
   "  why       what each driver could and couldn't have done last turn",
   "  hint      ask the instructor",
   "  sheet     your turns so far, and what each one cost",
+  "  show      watch the way out, or 'show 2' for its first two turns",
   "  look      the board again",
   "  undo      take back a turn",
   "  back      return to the latest marked turn, or 'back 3' to turn 3",
@@ -105,6 +107,7 @@ fn Session.obey(edit self, order: Command, edit output: Page) {
       none => output.say("Nobody has moved yet.")
     }
     :sheet => output.show(sheet.write(edit @attempt))
+    :show(limit) => @show(limit, edit output)
     :look => @look(edit output)
     :rules => for rule in Rule.all {
       output.say(rule.wording(), "{"{rule.number()}".pad_start(2)}. ")
@@ -179,6 +182,21 @@ fn Session.hint(edit self, edit output: Page) {
   output.say("\"I would signal {way.signal.name}. We could be out in {turns}.\"")
 }
 
+fn Session.show(edit self, limit: Int?, edit output: Page) {
+  shown = demonstrate(edit @attempt, @is_over(), limit)
+  scene = @attempt.search.scene
+  for step in shown.steps {
+    output.show(["", "Turn {step.number}."])
+    for line in narration.tell(scene, step.played) { output.say(line) }
+    output.gap()
+    output.show(dashboard.draw(scene, step.played.after))
+  }
+
+  output.gap()
+  output.say("\"That way leaves on lap {shown.lap}. The car is where you left it.\"")
+  @look(edit output)
+}
+
 fn Session.conclude(edit self, edit output: Page) {
   output.gap()
   lap = @attempt.now().lap()
@@ -210,7 +228,7 @@ fn Session.look(self, edit output: Page) {
 fn Session.prompt(self, edit output: Page) {
   output.gap()
   if @is_over() {
-    output.say("What now? (next, retry, sheet, back, undo, why, lessons, quit)")
+    output.say("What now? (next, retry, sheet, back, show, undo, why, lessons, quit)")
   } else {
     output.say(dashboard.prompt(@attempt.search.scene, @attempt.now(), @attempt.turns.size + 1))
   }

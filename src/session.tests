@@ -166,7 +166,24 @@ test "with nowhere to go back to, a lesson that was given up stays over" {
   expect answer(1, ["a", "give up", line, "sheet"]) == answer(1, ["a", "give up", "sheet"])
 }
 
-type Typed = signal(Manoeuvre) | undo | back | hint | why | sheet | retry | give_up
+test "show heads each turn, makes no small talk, and ends with your own board" {
+  lines = answer(1, ["a a", "show"])
+  expect lines.filter(line => line.starts_with("Turn ") and line.ends_with("."))
+    == ["Turn 3.", "Turn 4.", "Turn 5.", "Turn 6.", "Turn 7."]
+  expect lines.filter(line => line.starts_with("\""))
+    == [`"That way leaves on lap 13. The car is where you left it."`]
+
+  own = answer(1, ["a a", "look"])
+  expect lines.last_items(own.size) == own
+  expect answer(1, ["a a", "show 99999999999999999999"]) == lines
+}
+
+test "the help lists the commands for going over a drive" {
+  name = each("sheet", "back", "show")
+  expect answer(1, ["help"]).any(line => line.starts_with("  {name} "))
+}
+
+type Typed = signal(Manoeuvre) | undo | back | hint | why | sheet | show | retry | give_up
 
 test "whatever is typed, the answer fits the terminal and ends with a question" (
   typed: List<Typed>,
@@ -176,7 +193,7 @@ test "whatever is typed, the answer fits the terminal and ends with a question" 
     line: Text = match entry {
       :signal(signal) => signal.name
       :give_up => "give up"
-      :undo | :back | :hint | :why | :sheet | :retry => "{entry}".trim_prefix(":")
+      :undo | :back | :hint | :why | :sheet | :show | :retry => "{entry}".trim_prefix(":")
     }
 
     lines = game.respond(line).lines
@@ -255,4 +272,18 @@ test "nor does one in the last lesson" {
   }
 
   game.wander(1, 16, ["hint", "hint", "a", "f", "e", "undo"])
+}
+
+test "sheet and show change no later answer" {
+  set_time_limit(120s)
+  index = each(0..lessons.size - 1)
+  var curious = Session.new(index), quiet = Session.new(index), rng = random.new(u64(each(0..3)))
+  for _ in 0..20 {
+    _ = curious.respond(pick(edit rng, ["sheet", "show", "show 1"]))
+    line = pick(edit rng, [
+      "a", "a a a", "f", "f f", "l", "e", "w", "s", "hint", "why", "undo", "back", "back 2",
+      "give up", "sheet", "show 2",
+    ])
+    expect curious.respond(line).lines == quiet.respond(line).lines
+  }
 }
