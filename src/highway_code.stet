@@ -111,6 +111,25 @@ pub fn signal_refusal(scene: Scene, who: Size, vehicle: Vehicle, signal: Manoeuv
   if who == you or is_on_route(scene, who, vehicle, signal) { none } else { :exit_is_due }
 }
 
+// Tests that the vehicle could drive this way if it were let off: that it breaks none of rules 1, 2
+// and 4. `refusal` can't tell, since it gives just one reason, and a wrong exit may also be full.
+pub fn is_drivable(scene: Scene, position: Position, who: Size, manoeuvre: Manoeuvre) -> Bool {
+  if hazard(scene, position, who, manoeuvre) is some(:occupied(_)) { return false }
+  vehicle = position.vehicles[who]
+  kind = scene.drivers[who].kind
+  at = vehicle.at else return manoeuvre == :ahead
+  if kind == :tractor and vehicle.may_pause { return false }
+
+  space = scene.road.spaces[at]
+  match manoeuvre {
+    :ahead => true
+    :fast => space.is_on_roundabout() and kind.is_nimble
+    :lane => space.is_on_roundabout() and kind.is_nimble and space.beside is not none
+    :exit => space.is_on_roundabout() and space.exit is not none
+    :wait | :stall => false
+  }
+}
+
 // A learner has to do what it signalled, and anyone else has to head for their exit.
 fn is_called_for(scene: Scene, who: Size, vehicle: Vehicle, manoeuvre: Manoeuvre) -> Bool {
   if vehicle.signal is some(signal) { return manoeuvre == signal }

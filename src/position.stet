@@ -1,5 +1,5 @@
 // Where every vehicle is. Only this module can change a position.
-import ./highway_code { course, refusal, signal_refusal }
+import ./highway_code { course, is_drivable, refusal, signal_refusal }
 import ./offences { destination, drives }
 import ./road { SpaceId, spaces_per_lap }
 import ./scene { Scene, you }
@@ -74,7 +74,7 @@ pub fn Position.with_signal(self, scene: Scene, who: Size, signal: Manoeuvre) ->
 }
 
 // Returns the position after this move, or none if the rules refuse it. Nothing else moves a
-// vehicle.
+// vehicle in a turn that's played.
 pub fn Position.after(self, scene: Scene, who: Size, manoeuvre: Manoeuvre) -> Position? {
   claim (result is none) == (refusal(scene, self, who, manoeuvre) is not none)
   claim if result is some(next) { next.differs_only_in(who, self) }
@@ -110,6 +110,15 @@ pub fn Position.after(self, scene: Scene, who: Size, manoeuvre: Manoeuvre) -> Po
   }
 
   if refusal(scene, self, who, manoeuvre) is not none { return none }
+  var next = self
+  next.vehicles[who] = @vehicles[who].after(scene, who, manoeuvre)
+  next
+}
+
+// Returns the position that this move would lead to if it were allowed, or none if it can't even be
+// driven.
+pub fn Position.supposing(self, scene: Scene, who: Size, manoeuvre: Manoeuvre) -> Position? {
+  if not is_drivable(scene, self, who, manoeuvre) { return none }
   var next = self
   next.vehicles[who] = @vehicles[who].after(scene, who, manoeuvre)
   next

@@ -242,6 +242,11 @@ pub fn Referee.faults(self, who: Size, manoeuvre: Manoeuvre) -> List<Refusal> {
   faults
 }
 
+// Tests that this is an ahead, fast, lane or exit that breaks none of rules 1, 2 and 4.
+pub fn Referee.could_drive(self, who: Size, manoeuvre: Manoeuvre) -> Bool {
+  drives(manoeuvre) and not @faults(who, manoeuvre).any(fault => citation(fault).0 is 1 | 2 | 4)
+}
+
 pub fn Referee.signal_faults(self, who: Size, signal: Manoeuvre) -> List<Refusal> {
   piece = @pieces[who]
   var faults = @own_faults(piece, signal)

@@ -120,6 +120,21 @@ fn Game.move(edit self, who: Size) -> Manoeuvre {
   chosen
 }
 
+// Makes any move that can be driven, legal or not, if there is one.
+fn Game.suppose(edit self, who: Size) {
+  drivable = Manoeuvre.all.filter(manoeuvre => @judge.could_drive(who, manoeuvre))
+  for manoeuvre in Manoeuvre.all {
+    expect (@position.supposing(@scene, who, manoeuvre) is not none) == drivable.has(manoeuvre)
+  }
+
+  if drivable.is_empty() { return }
+  chosen = pick(edit @rng, drivable)
+  @position = @position.supposing(@scene, who, chosen) else panic("it can be driven")
+  @judge.note_move(who, chosen)
+  @expect_same_boards()
+  if @scene.drivers[who].kind == :learner { @signal(who) }
+}
+
 fn Game.expect_same_boards(self) {
   for who, piece in @judge.pieces {
     vehicle = @position.vehicles[who]
@@ -142,4 +157,15 @@ test "the referee agrees in heavy traffic too" (seed: u64) {
   var rng = random.new(seed)
   var game = Game.new(scattered(edit rng, roundabouts, 3 + 3 * roundabouts.size), seed)
   game.play(12)
+}
+
+test "the referee agrees on what can be supposed, and on the play that follows" (seed: u64) {
+  roundabouts = lessons[each(0, 2, 4, 8)].roundabouts
+  var rng = random.new(seed)
+  var game = Game.new(scattered(edit rng, roundabouts, 3 + 3 * roundabouts.size), seed)
+  for _ in 0..4 {
+    for who in 1..game.scene.drivers.size { game.suppose(who) }
+    game.play(2)
+    if has_left(game.scene, game.position) { break }
+  }
 }
