@@ -1,11 +1,12 @@
 // The instructor drives the way out, by following his own hints. Your drive stays as it is.
 import ./drive { Drive, Turn, play_turn }
+import ./foiled { Block, foiled_blocks }
 import ./slips { slips }
 import ./turn { has_left }
 import ./way_out { best_way }
 
 // `number` counts from the start of the lesson.
-pub data Step { number: Int, played: Turn }
+pub data Step { number: Int, played: Turn, foiled: List<Block> }
 
 // `lap` is the one on which the whole way ends, even if the steps stop short of that.
 pub data Demonstration { steps: List<Step>, lap: Int }
@@ -20,7 +21,8 @@ pub fn demonstrate(edit attempt: Drive, is_over: Bool, limit: Int?) -> Demonstra
       panic("a hint is legal")
     }
 
-    steps.push(Step { number: first + steps.size, played })
+    foiled = foiled_blocks(edit attempt.search, played, standing.fuel - way.finish.fuel_left)
+    steps.push(Step { number: first + steps.size, played, foiled })
     standing = played.after
     if steps.size == limit or has_left(attempt.search.scene, standing.position) {
       return Demonstration { steps, lap: way.finish.lap }

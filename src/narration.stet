@@ -1,5 +1,6 @@
 // Tells what happened in a turn, and why nothing else did.
 import ./drive { Turn }
+import ./foiled { Block }
 import ./highway_code { refusal }
 import ./position { Manoeuvre, Position }
 import ./rule_book { explain, title }
@@ -91,6 +92,11 @@ fn deed(scene: Scene, before: Position, move: Move, fuel: Size) -> Text? {
     :wait if space.is_on_roundabout() and driver.kind == :hearse => "pauses, out of respect"
     :wait => "waits at the line, in no hurry"
   }
+}
+
+pub fn tell_foiled(scene: Scene, block: Block) -> Text {
+  attempt = "The {scene.drivers[block.who].name}'s '{block.manoeuvre.name}'"
+  "{attempt} would have held you up, but {explain(scene, block.who, block.reason)}."
 }
 
 // Gives the verdict on every move that each driver might have made in the turn.

@@ -152,7 +152,7 @@ fn Search.has_winning_signal(edit self, position: Position, turns: Int) -> Bool 
 }
 
 // This is `can_leave` for partway through a turn, when `who` is the next to move.
-fn Search.beats_traffic(edit self, position: Position, who: Size, turns: Int) -> Bool {
+pub fn Search.beats_traffic(edit self, position: Position, who: Size, turns: Int) -> Bool {
   proved require has_signalled(position) and who > you
   claim result == is_sure_from(@scene, position, who, turns)
 

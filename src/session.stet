@@ -188,6 +188,7 @@ fn Session.show(edit self, limit: Int?, edit output: Page) {
   for step in shown.steps {
     output.show(["", "Turn {step.number}."])
     for line in narration.tell(scene, step.played) { output.say(line) }
+    for block in step.foiled { output.say(narration.tell_foiled(scene, block)) }
     output.gap()
     output.show(dashboard.draw(scene, step.played.after))
   }

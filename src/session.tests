@@ -178,6 +178,19 @@ test "show heads each turn, makes no small talk, and ends with your own board" {
   expect answer(1, ["a a", "show 99999999999999999999"]) == lines
 }
 
+test "show lists each foiled block after the turn's moves, with the reason that why gives" {
+  expect answer(3, ["f", "show 1"])[5..13] == [
+    "You go two spaces, in second gear.",
+    "The Jaguar's 'ahead' would have held you up, but it must head for its exit",
+    "(rule 8).",
+    "The Jaguar's 'fast' would have held you up, but it must head for its exit (rule",
+    "8).",
+    "The Jaguar's 'lane' would have held you up, but it must leave you room (rule",
+    "6).",
+    "",
+  ]
+}
+
 test "the help lists the commands for going over a drive" {
   name = each("sheet", "back", "show")
   expect answer(1, ["help"]).any(line => line.starts_with("  {name} "))
