@@ -29,3 +29,28 @@ test "input that isn't text is just not understood" with scenarios {
     expect run.exit_code == 0 and run.stdout.contains("not a recognised signal")
   })
 }
+
+// Each file has all that's printed, as the owner laid it out.
+const transcripts = embed "transcripts/"
+
+test "going over a drive prints just what the owner asked for" with scenarios {
+  (name, lesson, typed) = each(
+    ("refused-exit", "1", "a a e\nsheet\nshow 1\nback\nsheet\nhint\n"),
+    ("stall-foils-a-car", "4", "f f f a a\nshow\nhint\nsheet\n"),
+    ("lost-at-once", "7", "f\na\nsheet\nshow 2\ngive up\nback\nhint\n"),
+    ("extra-lap", "5", "a a a a a a f\nf\nf\nf\ne\na\na\nf\ne\nsheet\nback 7\nhint\n"),
+    (
+      "refusals",
+      "1",
+      "sheet\nback\nback 1\nback 0\nshow 0\nshow all\n"
+        + "a\nback\ngive up\nback 2\na\nshow 1\nback 1\n",
+    ),
+    ("second-learner", "8", "f f f f a\nshow 2\nwhy\n"),
+    ("out-of-fuel", "2", "a\n".repeat(20) + "sheet\nshow 1\nback\nback\nundo\nsheet\n"),
+    ("foiled-three-ways", "3", "f\nshow 1\nf\ngive up\nsheet\nundo\nshow 1\n"),
+  )
+
+  (_, printed) =
+    transcripts.first_where(((file, _)) => file == "{name}.txt") else panic("it has a transcript")
+  play(lesson, typed, run => { expect run == CommandResult { stdout: printed.utf8_lossy() } })
+}
