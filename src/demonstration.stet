@@ -1,33 +1,57 @@
 // The instructor drives the way out, by following his own hints. Your drive stays as it is.
-import ./drive { Drive, Turn, play_turn }
-import ./foiled { Block, foiled_blocks }
+import ./drive { Drive, Standing, Turn, play_turn }
+import ./foiled { Block, are_foiled_blocks, foiled_blocks }
+import ./perfect_play { fewest_turns, is_sure }
+import ./scene { Scene }
+import ./search { Search }
 import ./slips { slips }
 import ./turn { has_left }
-import ./way_out { best_way }
+import ./way_out { Way, best_way }
 
 // `number` counts from the start of the lesson.
 pub data Step { number: Int, played: Turn, foiled: List<Block> }
+
+// Tests that it's a legal turn along a quickest sure way out, with just the blocks that were
+// foiled.
+spec fn Step.is_true(self, scene: Scene) -> Bool {
+  opaque
+  @played.is_lawful(scene)
+    and fewest_turns(scene, @played.before.position, @played.before.fuel) is some(promised)
+    and is_sure(scene, @played.after.position, promised - 1)
+    and are_foiled_blocks(@foiled, scene, @played, promised)
+}
 
 // `lap` is the one on which the whole way ends, even if the steps stop short of that.
 pub data Demonstration { steps: List<Step>, lap: Int }
 
 // Shows at most `limit` turns, if there is one.
 pub fn demonstrate(edit attempt: Drive, is_over: Bool, limit: Int?) -> Demonstration {
+  claim attempt.search.scene == old attempt.search.scene
+  claim every step in result.steps { step.is_true(attempt.search.scene) }
+
   first = first_turn(edit attempt, is_over)
   var standing = attempt.turns.get(first - 1)?.before else attempt.now(), steps = List<Step>()
   loop {
-    way = best_way(edit attempt.search, standing) else panic("it starts with a sure way out")
-    played = play_turn(edit attempt.search, standing, way.signal) catch _ {
-      panic("a hint is legal")
-    }
+    invariant attempt.search.scene == old attempt.search.scene
+    invariant every step in steps { step.is_true(attempt.search.scene) }
 
-    foiled = foiled_blocks(edit attempt.search, played, standing.fuel - way.finish.fuel_left)
-    steps.push(Step { number: first + steps.size, played, foiled })
-    standing = played.after
+    (step, way) = follow_hint(edit attempt.search, standing, first + steps.size)
+    standing = step.played.after
+    steps.push(step)
     if steps.size == limit or has_left(attempt.search.scene, standing.position) {
       return Demonstration { steps, lap: way.finish.lap }
     }
   }
+}
+
+fn follow_hint(edit search: Search, from: Standing, number: Int) -> (Step, Way) {
+  require not has_left(search.scene, from.position)
+  claim search.scene == old search.scene and result.0.is_true(search.scene)
+
+  way = best_way(edit search, from) else panic("it starts with a sure way out")
+  played = play_turn(edit search, from, way.signal) catch _ { panic("a hint is legal") }
+  foiled = foiled_blocks(edit search, played, from.fuel - way.finish.fuel_left)
+  (Step { number, played, foiled }, way)
 }
 
 // It starts from where you are if it can, and otherwise from where you first went wrong.

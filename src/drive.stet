@@ -25,13 +25,18 @@ pub data Turn {
 
 // A turn is your signal, one legal move by each of the others in the order listed, and then one by
 // you. Each starts from the position that the one before left, and it all takes one unit of fuel.
-spec fn Turn.is_lawful(self, scene: Scene) -> Bool {
+pub spec fn Turn.is_lawful(self, scene: Scene) -> Bool {
   @before.position.with_signal(scene, you, @signal) == @signalled
     and @traffic.size == scene.drivers.size - 1
     and follow_in_order(scene, @signalled, @traffic)
     and @yours.is_legal(scene, @traffic.last()?.after else @signalled, you)
     and @after.position == @yours.after
     and @after.fuel == @before.fuel - 1
+}
+
+// Returns the position in which this other driver's move came.
+pub spec fn Turn.faced_by(self, who: Int) -> Position {
+  @traffic.get(who - 2)?.after else @signalled
 }
 
 // Returns each move of the turn in order, with the position that it was made in.

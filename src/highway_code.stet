@@ -1,6 +1,7 @@
 // The rule book. `refusal` is the only judge of a move, for the player and the traffic alike.
 import ./offences {
-  breaks, destination, is_at_fault, is_blocked, is_obstacle, is_open, signal_breaks, strays,
+  breaks, can_be_supposed, destination, is_at_fault, is_blocked, is_obstacle, is_open,
+  signal_breaks, strays,
 }
 import ./position { Manoeuvre, Position, Vehicle }
 import ./road { SpaceId }
@@ -114,6 +115,21 @@ pub fn signal_refusal(scene: Scene, who: Size, vehicle: Vehicle, signal: Manoeuv
 // Tests that the vehicle could drive this way if it were let off: that it breaks none of rules 1, 2
 // and 4. `refusal` can't tell, since it gives just one reason, and a wrong exit may also be full.
 pub fn is_drivable(scene: Scene, position: Position, who: Size, manoeuvre: Manoeuvre) -> Bool {
+  claim result == can_be_supposed(scene, position, who, manoeuvre)
+
+  // These are the reasons that rules 1, 2 and 4 give.
+  spec is_possible = can_be_supposed(scene, position, who, manoeuvre)
+  prove if is_possible {
+    not breaks(scene, position, who, manoeuvre, :no_other_lane)
+      and not breaks(scene, position, who, manoeuvre, :no_exit_here)
+      and not breaks(scene, position, who, manoeuvre, :not_on_roundabout)
+      and not breaks(scene, position, who, manoeuvre, :too_heavy)
+      and not breaks(scene, position, who, manoeuvre, :must_rest)
+      and every other: Size {
+        not breaks(scene, position, who, manoeuvre, :occupied(other))
+      }
+  }
+
   if hazard(scene, position, who, manoeuvre) is some(:occupied(_)) { return false }
   vehicle = position.vehicles[who]
   kind = scene.drivers[who].kind

@@ -3,6 +3,7 @@
 import ./highway_code { Refusal }
 import ./position { Manoeuvre, Position, Vehicle }
 import ./road { Space, SpaceId }
+import ./rule_book { broken_rule }
 import ./scene { Kind, Scene, you }
 
 spec fn space_at(scene: Scene, at: SpaceId?) -> Space? { scene.road.spaces.get(try at) }
@@ -163,6 +164,20 @@ pub spec fn breaks(
     :exit_is_due => deviates and not blocked and vehicle.signal is none
     :must_go_ahead => deviates and blocked and manoeuvre != :ahead
     else => is_obstacle(scene, position, who, manoeuvre, reason)
+  }
+}
+
+// Tests that this is an ahead, fast, lane or exit that breaks none of rules 1, 2 and 4.
+pub spec fn can_be_supposed(
+  scene: Scene,
+  position: Position,
+  who: Int,
+  manoeuvre: Manoeuvre,
+) -> Bool {
+  drives(manoeuvre) and every reason: Refusal {
+    if broken_rule(reason).number() is 1 | 2 | 4 {
+      not breaks(scene, position, who, manoeuvre, reason)
+    }
   }
 }
 

@@ -32,6 +32,20 @@ pub spec fn is_sure_from(scene: Scene, position: Position, who: Size, turns: Int
   }
 }
 
+// Returns the length of the quickest sure way out on this fuel, or none if there's no sure way.
+pub spec fn fewest_turns(scene: Scene, position: Position, fuel: Int) -> Int? {
+  decreases max(fuel + 1, 0)
+  claim (result is not none) == is_sure(scene, position, fuel)
+  claim if result is some(turns) {
+    0 <= turns <= fuel
+      and is_sure(scene, position, turns)
+      and not is_sure(scene, position, turns - 1)
+  }
+
+  if fuel < 0 or not is_sure(scene, position, fuel) { return none }
+  fewest_turns(scene, position, fuel - 1) else fuel
+}
+
 pub proof fn more_turns_are_as_good(scene: Scene, position: Position, turns: Int, more: Int) {
   decreases (max(turns + 1, 0), scene.drivers.size + 1)
   claim if turns <= more and is_sure(scene, position, turns) { is_sure(scene, position, more) }

@@ -1,6 +1,6 @@
 // Where every vehicle is. Only this module can change a position.
 import ./highway_code { course, is_drivable, refusal, signal_refusal }
-import ./offences { destination, drives }
+import ./offences { can_be_supposed, destination, drives }
 import ./road { SpaceId, spaces_per_lap }
 import ./scene { Scene, you }
 
@@ -118,6 +118,15 @@ pub fn Position.after(self, scene: Scene, who: Size, manoeuvre: Manoeuvre) -> Po
 // Returns the position that this move would lead to if it were allowed, or none if it can't even be
 // driven.
 pub fn Position.supposing(self, scene: Scene, who: Size, manoeuvre: Manoeuvre) -> Position? {
+  claim (result is not none) == can_be_supposed(scene, self, who, manoeuvre)
+
+  // It's the move that `after` makes, without asking leave.
+  claim if result is some(next) {
+    next.differs_only_in(who, self)
+      and next.vehicles[who] == @vehicles[who].after(scene, who, manoeuvre)
+      and next.vehicles[who].at == destination(scene, who, @vehicles[who].at, manoeuvre)
+  }
+
   if not is_drivable(scene, self, who, manoeuvre) { return none }
   var next = self
   next.vehicles[who] = @vehicles[who].after(scene, who, manoeuvre)

@@ -3,9 +3,9 @@
 // It's the quickest sure way. Two can be equally quick and end on different laps, as when going
 // round once more takes as long as queueing, and then it's the one with the earlier lap.
 import ./drive { Standing, play_turn }
-import ./perfect_play { is_sure, is_sure_from }
+import ./perfect_play { fewest_turns, is_sure, is_sure_from, more_turns_are_as_good }
 import ./position { Manoeuvre }
-import ./scene { you }
+import ./scene { Scene, you }
 import ./search { Search }
 import ./turn { has_left }
 
@@ -13,6 +13,12 @@ pub data Finish { lap: Int, fuel_left: Int }
 
 // `signal` is the first.
 pub data Way { signal: Manoeuvre, finish: Finish }
+
+// Tests that the quickest sure way out leaves this much fuel, or with none that there's no way.
+pub spec fn is_quickest(scene: Scene, from: Standing, finish: Finish?) -> Bool {
+  turns = fewest_turns(scene, from.position, from.fuel) else return finish is none
+  finish is some(end) and end.fuel_left == from.fuel - turns
+}
 
 // Returns none if the traffic can keep you there until the fuel runs out.
 pub fn best_way(edit search: Search, from: Standing) -> Way? {
@@ -30,14 +36,29 @@ pub fn best_way(edit search: Search, from: Standing) -> Way? {
     }
   }
 
+  claim search.scene == old search.scene
+  claim if not has_left(search.scene, from.position) {
+    is_quickest(search.scene, from, result?.finish)
+  }
+
   advice = try search.advice(from.position, from.fuel)
   var laps = Map<Standing, Int>()
   (signal, lap) = earliest_of(edit search, edit laps, from, advice.signals)
+  prove is_sure(search.scene, from.position, advice.turns)
+  proof more_turns_are_as_good(search.scene, from.position, advice.turns, from.fuel)
+  proof more_turns_are_as_good(
+    search.scene,
+    from.position,
+    advice.turns,
+    (fewest_turns(search.scene, from.position, from.fuel) else 0) - 1,
+  )
   Way { signal, finish: Finish { lap, fuel_left: from.fuel - advice.turns } }
 }
 
 // Returns how the best way ends, or how you left if you have.
 pub fn best_finish(edit search: Search, from: Standing) -> Finish? {
+  claim search.scene == old search.scene and is_quickest(search.scene, from, result)
+
   if has_left(search.scene, from.position) {
     return Finish { lap: from.lap(), fuel_left: from.fuel }
   }
