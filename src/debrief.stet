@@ -10,7 +10,10 @@ fn correction(slip: Slip) -> Text {
 
 // Returns the instructor's remarks, of which the first names the lap.
 pub fn assess(edit attempt: Drive) -> List<Text> {
-  found = slips(edit attempt.search, attempt.turns)
+  proved require attempt.was_opposed_perfectly()
+  claim attempt.search.scene == old attempt.search.scene
+
+  found = slips(edit attempt)
   end = attempt.now()
   first = found.first() else {
     if attempt.is_won() { return ["You could have left on lap {end.lap()}. You did."] }

@@ -26,6 +26,7 @@ pub data Demonstration { steps: List<Step>, lap: Int }
 
 // Shows at most `limit` turns, if there is one.
 pub fn demonstrate(edit attempt: Drive, is_over: Bool, limit: Int?) -> Demonstration {
+  proved require attempt.was_opposed_perfectly()
   claim attempt.search.scene == old attempt.search.scene
   claim every step in result.steps { step.is_true(attempt.search.scene) }
 
@@ -56,10 +57,13 @@ fn follow_hint(edit search: Search, from: Standing, number: Int) -> (Step, Way) 
 
 // It starts from where you are if it can, and otherwise from where you first went wrong.
 fn first_turn(edit attempt: Drive, is_over: Bool) -> Int {
+  proved require attempt.was_opposed_perfectly()
+  claim attempt.search.scene == old attempt.search.scene
+
   now = attempt.now()
   if not is_over and attempt.search.advice(now.position, now.fuel) is not none {
     return attempt.turns.size + 1
   }
 
-  slips(edit attempt.search, attempt.turns).first()?.turn else 1
+  slips(edit attempt).first()?.turn else 1
 }

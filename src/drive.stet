@@ -34,6 +34,13 @@ pub spec fn Turn.is_lawful(self, scene: Scene) -> Bool {
     and @after.fuel == @before.fuel - 1
 }
 
+// Tests that you hadn't left yet, and that the traffic gave you no way out that you didn't have.
+pub spec fn Turn.concedes_nothing(self, scene: Scene) -> Bool {
+  not is_sure(scene, @before.position, 0) and every turns in 1..=@before.fuel {
+    if is_sure(scene, @after.position, turns - 1) { is_sure(scene, @before.position, turns) }
+  }
+}
+
 // Returns the position in which this other driver's move came.
 pub spec fn Turn.faced_by(self, who: Int) -> Position {
   @traffic.get(who - 2)?.after else @signalled
@@ -119,9 +126,27 @@ pub fn Drive.new(scene: Scene, fuel: Size, first_lap: Int = 1) -> Drive {
 
 pub fn Drive.now(self) -> Standing { @turns.last()?.after else @start }
 
+// Returns how things stood once this many turns had been driven.
+pub spec fn Drive.after_turn(self, turn: Int) -> Standing {
+  @turns.get(turn - 1)?.after else @start
+}
+
+// This can't be a claim on the type, since other modules edit `search`. A Session claims it.
+pub spec fn Drive.was_opposed_perfectly(self) -> Bool {
+  every played in @turns { played.concedes_nothing(@search.scene) }
+}
+
 pub fn Drive.is_over(self) -> Bool { @now().is_over(@search.scene) }
 
-pub fn Drive.is_won(self) -> Bool { has_left(@search.scene, @now().position) }
+pub spec fn Drive.ends_in_a_win(self) -> Bool {
+  is_sure(@search.scene, @after_turn(@turns.size).position, 0)
+}
+
+pub fn Drive.is_won(self) -> Bool {
+  claim result == @ends_in_a_win()
+
+  has_left(@search.scene, @now().position)
+}
 
 // A signal that's refused costs nothing.
 pub fn Drive.signal(edit self, signal: Manoeuvre) -> Turn {
@@ -129,6 +154,8 @@ pub fn Drive.signal(edit self, signal: Manoeuvre) -> Turn {
   claim @turns == if succeeds { old @turns + [result] } else { old @turns }
   claim fails == ((old self).now().position.with_signal(@search.scene, you, signal) is none)
   claim if succeeds { result.signal == signal and result.is_lawful(@search.scene) }
+  claim @search.scene == old @search.scene
+  claim if succeeds { result.concedes_nothing(@search.scene) }
 
   played = play_turn(edit @search, @now(), signal)
   @turns.push(played)

@@ -42,6 +42,8 @@ pub spec fn fewest_turns(scene: Scene, position: Position, fuel: Int) -> Int? {
       and not is_sure(scene, position, turns - 1)
   }
 
+  claim if fuel >= 0 and is_sure(scene, position, 0) { result == 0 }
+
   if fuel < 0 or not is_sure(scene, position, fuel) { return none }
   fewest_turns(scene, position, fuel - 1) else fuel
 }

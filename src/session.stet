@@ -51,10 +51,20 @@ pub type Session {
   has_given_up: Bool = false,
   pub readonly has_quit: Bool = false,
 }
+  claim @attempt.was_opposed_perfectly()
 
 pub fn Session.new(index: Size) -> Session { Session { index, attempt: lessons[index].begin() } }
 
 fn Session.is_over(self) -> Bool { @has_given_up or @attempt.is_over() }
+
+spec fn Session.is_same_game_as(self, other: Session) -> Bool {
+  @index == other.index
+    and @has_given_up == other.has_given_up
+    and @has_quit == other.has_quit
+    and @attempt.search.scene == other.attempt.search.scene
+    and @attempt.start == other.attempt.start
+    and @attempt.turns == other.attempt.turns
+}
 
 pub fn Session.greet(self) -> Page {
   var output = Page {}
@@ -78,6 +88,9 @@ pub fn Session.respond(edit self, line: Str) -> Page {
 }
 
 fn Session.obey(edit self, order: Command, edit output: Page) {
+  // `sheet` and `show` change nothing but what the search remembers.
+  claim if order is :sheet | :show(_) { @is_same_game_as(old self) }
+
   match order {
     :signals(_) | :hint | :give_up if @is_over() => output.say("This lesson is over.")
     :signals(signals) => @drive(signals, edit output)
@@ -93,7 +106,7 @@ fn Session.obey(edit self, order: Command, edit output: Page) {
     }
     :undo => @undo(edit output)
     :back(some(turn)) => @go_back_to(turn, edit output)
-    :back(none) => match slips(edit @attempt.search, @attempt.turns).last() {
+    :back(none) => match slips(edit @attempt).last() {
       some(latest) => @go_back_to(latest.turn, edit output)
       none => output.say(`"I have nothing marked."`)
     }

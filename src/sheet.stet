@@ -1,16 +1,26 @@
 // The instructor's sheet: each turn of a drive, and what it cost.
 import ./drive { Drive, Turn }
-import ./slips { Cost, Slip, slips }
+import ./slips { Cost, Slip, prospect, slips, turns_lost }
+import ./way_out { best_finish }
 
 data Sheet { marks: List<Slip>, par: Int }
 
 fn fill_in(edit attempt: Drive) -> Sheet {
-  best = attempt.search.advice(attempt.start.position, attempt.start.fuel)
-    else panic("every lesson can be won")
-  Sheet { marks: slips(edit attempt.search, attempt.turns), par: best.turns }
+  proved require attempt.was_opposed_perfectly()
+  claim attempt.search.scene == old attempt.search.scene
+  claim prospect(attempt, 0) == result.par
+
+  // The sheet adds up.
+  claim if attempt.ends_in_a_win() { result.par + turns_lost(result.marks) == attempt.turns.size }
+
+  best = best_finish(edit attempt.search, attempt.start) else panic("every lesson can be won")
+  Sheet { marks: slips(edit attempt), par: attempt.start.fuel - best.fuel_left }
 }
 
 pub fn write(edit attempt: Drive) -> List<Text> {
+  proved require attempt.was_opposed_perfectly()
+  claim attempt.search.scene == old attempt.search.scene
+
   if attempt.turns.is_empty() { return ["Nobody has moved yet."] }
 
   filled = fill_in(edit attempt)

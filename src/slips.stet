@@ -1,7 +1,7 @@
 // The turns that the instructor marks, for his sheet and his assessment alike.
-import ./drive { Turn }
+import ./drive { Drive }
+import ./perfect_play { fewest_turns, is_sure, more_turns_are_as_good }
 import ./position { Manoeuvre }
-import ./search { Search }
 import ./way_out { Finish, Way, best_finish, best_way }
 
 pub type Cost = lesson | turns(Int) | laps(Int)
@@ -10,15 +10,94 @@ pub type Cost = lesson | turns(Int) | laps(Int)
 // could have done.
 pub data Slip { turn: Int, signalled: Manoeuvre, instead: Way, cost: Cost }
 
-pub fn slips(edit search: Search, turns: [Turn]) -> List<Slip> {
+pub spec fn turns_lost(marks: [Slip]) -> Int {
+  marks.sum(mark => if mark.cost is :turns(count) { count } else { 0 })
+}
+
+// Returns the turns in all that you could still be sure of winning in, once this many were driven.
+pub spec fn prospect(attempt: Drive, turn: Int) -> Int? {
+  standing = attempt.after_turn(turn)
+  turn + try fewest_turns(attempt.search.scene, standing.position, standing.fuel)
+}
+
+// Tests that a turn's mark, or its lack of one, says what it did to the prospect.
+spec fn is_due(cost: Cost?, attempt: Drive, turn: Int) -> Bool {
+  before = prospect(attempt, turn - 1) else return cost is none
+  after = prospect(attempt, turn) else return cost == :lesson
+  if cost is some(:turns(count)) { return count > 0 and after == before + count }
+  cost != :lesson and after == before
+}
+
+// Tests that the marks are in order, that each is deserved, and that no turn which needs one lacks
+// it.
+spec fn are_due_up_to(last: Int, marks: [Slip], attempt: Drive) -> Bool {
+  (every index in 1..marks.size { marks[index - 1].turn < marks[index].turn })
+    and (every mark in marks {
+      1 <= mark.turn <= last and is_due(mark.cost, attempt, mark.turn)
+    })
+    and every turn in 1..=last {
+      is_due(none, attempt, turn) or any mark in marks { mark.turn == turn }
+    }
+}
+
+pub fn slips(edit attempt: Drive) -> List<Slip> {
+  proved require attempt.was_opposed_perfectly()
+  claim attempt.search.scene == old attempt.search.scene
+
+  claim are_due_up_to(attempt.turns.size, result, old attempt)
+
+  // If there's still a way out, the marks account for every turn that it has slipped by.
+  claim if prospect(attempt, attempt.turns.size) is some(total) {
+    prospect(attempt, 0) is some(par) and total == par + turns_lost(result)
+  }
+
   var found = List<Slip>()
-  for index, played in turns {
-    instead = best_way(edit search, played.before) else break
-    cost = cost_of(instead.finish, best_finish(edit search, played.after)) else continue
+  for index, played in attempt.turns {
+    invariant attempt.search.scene == old attempt.search.scene
+    invariant are_due_up_to(index, found, old attempt)
+    invariant if prospect(old attempt, index) is some(total) {
+      prospect(old attempt, 0) is some(par) and total == par + turns_lost(found)
+    }
+
+    proof prospects_never_improve(old attempt, index, index + 1)
+    prove if prospect(old attempt, index) is none {
+      every turn in index..=attempt.turns.size { prospect(old attempt, turn) is none }
+    } by {
+      prove every turn in index..=attempt.turns.size { prospect(old attempt, turn) is none } by {
+        prospects_never_improve(old attempt, index, turn)
+      }
+    }
+
+    instead = best_way(edit attempt.search, played.before) else break
+    cost = cost_of(instead.finish, best_finish(edit attempt.search, played.after)) else continue
     found.push(Slip { turn: index + 1, signalled: played.signal, instead, cost })
   }
 
   found
+}
+
+proof fn prospects_never_improve(attempt: Drive, earlier: Int, later: Int) {
+  require attempt.was_opposed_perfectly() and 0 <= earlier <= later <= attempt.turns.size
+  decreases later
+  claim if prospect(attempt, later) is some(total) {
+    prospect(attempt, earlier) is some(best) and best <= total
+  }
+
+  if earlier < later {
+    prospects_never_improve(attempt, earlier, later - 1)
+    spec scene = attempt.search.scene
+    spec played = attempt.turns[later - 1]
+    prove played.before == attempt.after_turn(later - 1)
+      and played.before.fuel == played.after.fuel + 1
+    prove played.concedes_nothing(scene)
+    if fewest_turns(scene, played.after.position, played.after.fuel) is some(left) {
+      prove is_sure(scene, played.before.position, left + 1)
+      more_turns_are_as_good(scene, played.before.position, left + 1, played.before.fuel)
+      if fewest_turns(scene, played.before.position, played.before.fuel) is some(needed) {
+        more_turns_are_as_good(scene, played.before.position, left + 1, needed - 1)
+      }
+    }
+  }
 }
 
 // Compares how the best way ended before a turn with how it ends afterwards, if there still is one.

@@ -1,4 +1,5 @@
 // The order of a turn: you signal, each of the others moves, and then you do.
+import ./perfect_play { is_sure }
 import ./position { Manoeuvre, Position }
 import ./scene { Scene, you }
 
@@ -100,5 +101,7 @@ pub fn your_move(scene: Scene, position: Position) -> Move {
 }
 
 pub fn has_left(scene: Scene, position: Position) -> Bool {
+  claim result == is_sure(scene, position, 0)
+
   position.vehicles[you].at == scene.routes[you].exit
 }

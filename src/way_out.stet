@@ -37,7 +37,7 @@ pub fn best_way(edit search: Search, from: Standing) -> Way? {
   }
 
   claim search.scene == old search.scene
-  claim if not has_left(search.scene, from.position) {
+  claim if not is_sure(search.scene, from.position, 0) {
     is_quickest(search.scene, from, result?.finish)
   }
 
