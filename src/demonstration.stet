@@ -33,9 +33,6 @@ pub fn demonstrate(edit attempt: Drive, is_over: Bool, limit: Int?) -> Demonstra
   first = first_turn(edit attempt, is_over)
   var standing = attempt.turns.get(first - 1)?.before else attempt.now(), steps = List<Step>()
   loop {
-    invariant attempt.search.scene == old attempt.search.scene
-    invariant every step in steps { step.is_true(attempt.search.scene) }
-
     (step, way) = follow_hint(edit attempt.search, standing, first + steps.size)
     standing = step.played.after
     steps.push(step)

@@ -82,6 +82,8 @@ pub fn foiled_blocks(edit search: Search, played: Turn, promised: Int) -> List<B
   var blocks = List<Block>(), before = played.signalled
   for done, move in played.traffic {
     invariant search.scene == old search.scene and before == played.faced_by(done + 1)
+
+    // The list is exact for the drivers that have had their move.
     invariant are_foiled_up_to(done, blocks, search.scene, played, promised)
 
     blocks.append(foiled_for(edit search, before, done + 1, promised))

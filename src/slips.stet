@@ -53,19 +53,16 @@ pub fn slips(edit attempt: Drive) -> List<Slip> {
 
   var found = List<Slip>()
   for index, played in attempt.turns {
-    invariant attempt.search.scene == old attempt.search.scene
     invariant are_due_up_to(index, found, old attempt)
     invariant if prospect(old attempt, index) is some(total) {
       prospect(old attempt, 0) is some(par) and total == par + turns_lost(found)
     }
 
     proof prospects_never_improve(old attempt, index, index + 1)
+
+    // A lesson that's lost stays lost, which is why the loop can stop there.
     prove if prospect(old attempt, index) is none {
       every turn in index..=attempt.turns.size { prospect(old attempt, turn) is none }
-    } by {
-      prove every turn in index..=attempt.turns.size { prospect(old attempt, turn) is none } by {
-        prospects_never_improve(old attempt, index, turn)
-      }
     }
 
     instead = best_way(edit attempt.search, played.before) else break
@@ -89,13 +86,9 @@ proof fn prospects_never_improve(attempt: Drive, earlier: Int, later: Int) {
     spec played = attempt.turns[later - 1]
     prove played.before == attempt.after_turn(later - 1)
       and played.before.fuel == played.after.fuel + 1
-    prove played.concedes_nothing(scene)
     if fewest_turns(scene, played.after.position, played.after.fuel) is some(left) {
       prove is_sure(scene, played.before.position, left + 1)
       more_turns_are_as_good(scene, played.before.position, left + 1, played.before.fuel)
-      if fewest_turns(scene, played.before.position, played.before.fuel) is some(needed) {
-        more_turns_are_as_good(scene, played.before.position, left + 1, needed - 1)
-      }
     }
   }
 }

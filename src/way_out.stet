@@ -22,6 +22,8 @@ pub spec fn is_quickest(scene: Scene, from: Standing, finish: Finish?) -> Bool {
 
 // Returns none if the traffic can keep you there until the fuel runs out.
 pub fn best_way(edit search: Search, from: Standing) -> Way? {
+  claim search.scene == old search.scene
+
   // Its signal is sure to get you out with the fuel that it says.
   claim if result is some(way) {
     0 <= way.finish.fuel_left < from.fuel
@@ -36,7 +38,7 @@ pub fn best_way(edit search: Search, from: Standing) -> Way? {
     }
   }
 
-  claim search.scene == old search.scene
+  // So its length is exactly the fewest turns, unless you have already left.
   claim if not is_sure(search.scene, from.position, 0) {
     is_quickest(search.scene, from, result?.finish)
   }
@@ -44,8 +46,9 @@ pub fn best_way(edit search: Search, from: Standing) -> Way? {
   advice = try search.advice(from.position, from.fuel)
   var laps = Map<Standing, Int>()
   (signal, lap) = earliest_of(edit search, edit laps, from, advice.signals)
+
+  // The advice is a sure way, so the quickest is no longer than that.
   prove is_sure(search.scene, from.position, advice.turns)
-  proof more_turns_are_as_good(search.scene, from.position, advice.turns, from.fuel)
   proof more_turns_are_as_good(
     search.scene,
     from.position,
