@@ -35,6 +35,13 @@ signalled if it's still legal. In lesson 1, `a a` and then `exit` gets you this:
 `rules` prints the ten rules that everyone obeys, and `why` gives the verdict on every move that
 anyone might have made last turn. `help` lists the rest, such as `hint`, `undo` and `give up`.
 
+In or after a lesson, you can go over the drive with the instructor:
+- `sheet` lists your turns, and marks each one that made the way out worse, as in
+  `3. exit, refused. Cost 1 turn. The signal was fast.`
+- `back 3` returns to turn 3, and plain `back` to the latest mark.
+- `show` drives the way out for you to watch, or `show 2` its first two turns. It points out each
+  foiled block: a move that would have held you up, if the rules had allowed it.
+
 ## What's proved
 These hold for any road and any position, in calls that don't panic.
 
@@ -65,6 +72,18 @@ These hold for any road and any position, in calls that don't panic.
 - The signal that the instructor picks begins a quickest sure way out. He only has none if there's
   no sure way on that fuel.
 
+**Going over a drive**
+- The sheet adds up: when you win, par plus the turns that are marked as lost is the turns that you
+  drove. Par is the quickest sure win.
+- A turn is marked as losing the lesson just when it threw away the last sure way out, and as
+  costing turns just when the quickest one now ends that much later.
+- Each turn that's shown is legal, and keeps to a quickest sure way out.
+- A block is called foiled just when it was illegal, broke none of rules 1, 2 and 4, and would have
+  left you unsure of getting out that soon. The reason that's given is true of it.
+- `sheet` and `show` change nothing but what the search remembers. That this changes no later choice
+  among equally good moves is only tested.
+- Going back to a turn keeps just the turns before it, or all of them if it hasn't been driven.
+
 **Where the proofs stop**
 - They take the road's table as given: which space is ahead, which is beside, where an exit turns
   off and which space has priority. They also take each driver's entrance, exit and start as given.
@@ -84,9 +103,17 @@ These hold for any road and any position, in calls that don't panic.
   Every lesson is driven with a lapse at each turn, and replayed with the instructor's correction.
 - You couldn't have left before the first lap that he names. In every lesson, all possible drives
   are followed as far as that lap.
-- Counting laps, telling that a lesson is won or lost, the narration, the board and the commands.
+- The sheet as it's printed, with its laps and hints. Each of those lapses is checked row by row.
+- Where `show` starts and stops, the lap that it names, and the order of its foiled blocks. The
+  referee finds the same blocks by plain minimax in the last four turns of each lesson's way out,
+  and in scattered traffic. It also agrees on the play that follows a move that's only supposed.
+- `back` prints what enough undos would, and reopens the lesson. A game with `sheet` and `show`
+  thrown in gets the same answers as one without, in the first eight lessons.
+- Counting laps, telling that a lesson is over, the narration, the board and the commands.
+  src/transcripts has eight whole sessions.
 
 ## What's checked as it runs
 The game stops if one of these is false.
 - A lesson's vehicles start in different spaces.
 - The second learner has some legal signal to give.
+- There's a par for the sheet, and a sure way out from where `show` starts.
