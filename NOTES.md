@@ -1,7 +1,10 @@
 # Notes
 
 ## Open questions about the spec
-None.
+- Should a signal that goes through be hinted even if it costs a lap? I took it that it shouldn't,
+  since the sheet would then blame the hint, or else the instructor would have to name a later lap
+  than you could make. It only comes up in lesson 9, after `s a e w a a`, `a` and `a`. There `fast`
+  goes through and is as quick, but leaves on lap 5. He hints `ahead`, for lap 4, with the warning.
 
 ## Rules that must always hold
 1. I can win every lesson before the fuel runs out, whatever the traffic does.
@@ -15,6 +18,8 @@ None.
    drove.
 8. A block is called foiled just when it really was illegal and really would have held me up.
 9. `sheet` and `show` change nothing: every later answer is as if I hadn't asked.
+10. A hint comes with the warning just when its signal would be refused.
+11. The hint, `show`, the sheet and the assessment all name the same signal for the same turn.
 
 ## Other rules that a player would notice
 - The rules of the road are the ten that the `rules` command prints.
@@ -36,6 +41,11 @@ None.
 - The assessment names the first signal that cost you time or a lap, and the last chance if you
   threw one away. It only counts turns that weren't taken back, and ignores hints.
 - A hint follows the same way out as the assessment, so a signal that was hinted is never blamed.
+- Of the signals that are quickest and lead to the earliest lap, the instructor prefers one that goes
+  through: after the traffic's real reply, you make the very manoeuvre that you signalled. He never
+  gives up a turn or a lap for that. Any tie goes to the first of exit, fast, ahead, lane, wait and
+  stall.
+- If the hinted signal will be refused, `hint` adds "Expect it to be refused." Nothing else warns.
 - The prompt names the turn to come, counting from 1.
 - `sheet`, `back` and `show` work in or after a lesson. Their N is a whole number from 1 up, however
   large, or the line isn't recognised.
