@@ -41,6 +41,9 @@ pub spec fn Turn.concedes_nothing(self, scene: Scene) -> Bool {
   }
 }
 
+// Tests that the traffic kept you from doing what you signalled.
+pub fn Turn.is_refused(self) -> Bool { @yours.manoeuvre != @signal }
+
 // Returns the position in which this other driver's move came.
 pub spec fn Turn.faced_by(self, who: Int) -> Position {
   @traffic.get(who - 2)?.after else @signalled

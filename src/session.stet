@@ -165,7 +165,7 @@ fn Session.take_turn(edit self, signal: Manoeuvre, edit output: Page) -> Bool {
     output.say("\"{remark}\"")
   }
 
-  played.yours.manoeuvre == signal
+  not played.is_refused()
 }
 
 fn Session.undo(edit self, edit output: Page) {

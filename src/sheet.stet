@@ -33,7 +33,7 @@ pub fn write(edit attempt: Drive) -> List<Text> {
 }
 
 fn row(turn: Int, played: Turn, mark: Slip?) -> Text {
-  outcome = if played.yours.manoeuvre == played.signal { "" } else { ", refused" }
+  outcome = if played.is_refused() { ", refused" } else { "" }
   entry = "{"{turn}".pad_start(2)}. {played.signal.name}{outcome}."
   slip = mark else return entry
   "{entry} {describe(slip.cost)} The signal was {slip.instead.signal.name}."

@@ -1,7 +1,8 @@
 // The way out that the instructor has in mind, for his hints and his assessment alike.
 //
 // It's the quickest sure way. Two can be equally quick and end on different laps, as when going
-// round once more takes as long as queueing, and then it's the one with the earlier lap.
+// round once more takes as long as queueing, and then it's the one with the earlier lap. If
+// that leaves a choice of signals, he prefers one that the traffic won't get refused.
 import ./drive { Standing, play_turn }
 import ./perfect_play { fewest_turns, is_sure, is_sure_from, more_turns_are_as_good }
 import ./position { Manoeuvre }
@@ -13,6 +14,9 @@ pub data Finish { lap: Int, fuel_left: Int }
 
 // `signal` is the first.
 pub data Way { signal: Manoeuvre, finish: Finish }
+
+// A signal that begins a quickest way, and the earliest lap that it leads to.
+data Choice { signal: Manoeuvre, is_refused: Bool, lap: Int }
 
 // Tests that the quickest sure way out leaves this much fuel, or with none that there's no way.
 pub spec fn is_quickest(scene: Scene, from: Standing, finish: Finish?) -> Bool {
@@ -45,7 +49,7 @@ pub fn best_way(edit search: Search, from: Standing) -> Way? {
 
   advice = try search.advice(from.position, from.fuel)
   var laps = Map<Standing, Int>()
-  (signal, lap) = earliest_of(edit search, edit laps, from, advice.signals)
+  choice = best_of(edit search, edit laps, from, advice.signals)
 
   // The advice is a sure way, so the quickest is no longer than that.
   prove is_sure(search.scene, from.position, advice.turns)
@@ -55,7 +59,10 @@ pub fn best_way(edit search: Search, from: Standing) -> Way? {
     advice.turns,
     (fewest_turns(search.scene, from.position, from.fuel) else 0) - 1,
   )
-  Way { signal, finish: Finish { lap, fuel_left: from.fuel - advice.turns } }
+  Way {
+    signal: choice.signal,
+    finish: Finish { lap: choice.lap, fuel_left: from.fuel - advice.turns },
+  }
 }
 
 // Returns how the best way ends, or how you left if you have.
@@ -69,23 +76,26 @@ pub fn best_finish(edit search: Search, from: Standing) -> Finish? {
   best_way(edit search, from)?.finish
 }
 
-// Of the signals that begin a quickest way, returns the first that leads to the earliest lap, and
-// that lap. `laps` has the answer for each standing that has been tried.
-fn earliest_of(
+// Of the signals that begin a quickest way, takes those that lead to the earliest lap, and returns
+// the first that goes through, or else the first. The lap has to come before that, or the sheet
+// would blame the hint. `laps` has the earliest for each standing that has been tried.
+fn best_of(
   edit search: Search,
   edit laps: Map<Standing, Int>,
   from: Standing,
   signals: [Manoeuvre],
-) -> (Manoeuvre, Int) {
-  claim search.scene == old search.scene and signals.has(result.0)
+) -> Choice {
+  claim search.scene == old search.scene and signals.has(result.signal)
 
-  var choices = List<(Manoeuvre, Int)>()
+  var choices = List<Choice>()
   for signal in signals {
     played = play_turn(edit search, from, signal) catch _ { panic("advice is legal") }
-    choices.push((signal, earliest_lap(edit search, edit laps, played.after)))
+    lap = earliest_lap(edit search, edit laps, played.after)
+    choices.push(Choice { signal, is_refused: played.is_refused(), lap })
   }
 
-  choices.min_by(((_, lap)) => lap) else panic("a way out begins with a signal")
+  choices.min_by(choice => (choice.lap, choice.is_refused))
+    else panic("a way out begins with a signal")
 }
 
 fn earliest_lap(edit search: Search, edit laps: Map<Standing, Int>, from: Standing) -> Int {
@@ -94,7 +104,7 @@ fn earliest_lap(edit search: Search, edit laps: Map<Standing, Int>, from: Standi
   if has_left(search.scene, from.position) { return from.lap() }
   if laps.get(from) is some(lap) { return lap }
   advice = search.advice(from.position, from.fuel) else panic("a sure way stays sure")
-  (_, lap) = earliest_of(edit search, edit laps, from, advice.signals)
+  lap = best_of(edit search, edit laps, from, advice.signals).lap
   laps[from] = lap
   lap
 }

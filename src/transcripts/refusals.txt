@@ -89,9 +89,8 @@ This lesson is over.
 What now? (next, retry, sheet, back, show, undo, why, lessons, quit)
 
 Turn 1.
-You signal fast.
+You signal ahead.
 The Micra goes ahead.
-Your 'fast' is refused: the Micra is in the way (rule 4).
 You go ahead.
 
              Church
