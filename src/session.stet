@@ -192,7 +192,8 @@ fn Session.hint(edit self, edit output: Page) {
   )
 
   turns = (now.fuel - way.finish.fuel_left).with_noun("turn", "turns")
-  output.say("\"I would signal {way.signal.name}. We could be out in {turns}.\"")
+  warning = if way.is_refused { " Expect it to be refused." } else { "" }
+  output.say("\"I would signal {way.signal.name}.{warning} We could be out in {turns}.\"")
 }
 
 fn Session.show(edit self, limit: Int?, edit output: Page) {

@@ -54,6 +54,25 @@ test "a hint gives the next signal, or says that there's no way out" {
   expect answer(1, ["a ".repeat(23), "hint"])[0].contains("no way out")
 }
 
+test "a hint warns of a refusal, and nothing else does" {
+  expect answer(6, ["f f", "hint"])[0]
+    == `"I would signal fast. Expect it to be refused. We could be out in 12 turns."`
+  expect answer(6, ["f f", "f"]).has("Your 'fast' is refused: the hearse is in the way (rule 4).")
+
+  // Here the lane change is marked, and the signal to give instead was one that's refused.
+  expect answer(6, ["a a f", "hint"])[0].contains("fast. Expect it to be refused.")
+  said = answer(6, ["a a f", "l", each("sheet", "give up")]).join(" ")
+  expect said.contains("The signal was") and not said.contains("Expect")
+  expect not answer(6, ["f f", "show"]).join(" ").contains("Expect")
+}
+
+test "what show drove in the first two lessons can be typed on one line" {
+  lesson = each(1, 2)
+  signals = answer(lesson, ["show"]).filter_map(line => line.strip_prefix("You signal "))
+  expect answer(lesson, [signals.join(" ").replace(".", "")])
+    .any(line => line.ends_with(`. You did."`))
+}
+
 test "a hint counts on all of the fuel, and no more" {
   fuel = each(6, 7)
   var game = Session { index: 0, attempt: Lesson { ..lessons[0], fuel }.begin() }

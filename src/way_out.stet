@@ -12,8 +12,8 @@ import ./turn { has_left }
 
 pub data Finish { lap: Int, fuel_left: Int }
 
-// `signal` is the first.
-pub data Way { signal: Manoeuvre, finish: Finish }
+// `signal` is the first, and `is_refused` says that the traffic's reply to it will get it refused.
+pub data Way { signal: Manoeuvre, is_refused: Bool, finish: Finish }
 
 // A signal that begins a quickest way, and the earliest lap that it leads to.
 data Choice { signal: Manoeuvre, is_refused: Bool, lap: Int }
@@ -61,6 +61,7 @@ pub fn best_way(edit search: Search, from: Standing) -> Way? {
   )
   Way {
     signal: choice.signal,
+    is_refused: choice.is_refused,
     finish: Finish { lap: choice.lap, fuel_left: from.fuel - advice.turns },
   }
 }
