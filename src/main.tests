@@ -33,6 +33,12 @@ test "input that isn't text is just not understood" with scenarios {
 // Each file has all that's printed, as the owner laid it out.
 const transcripts = embed "transcripts/"
 
+fn expect_transcript(name: Str, lesson: Str, typed: Str) {
+  (_, printed) =
+    transcripts.first_where(((file, _)) => file == "{name}.txt") else panic("it has a transcript")
+  play(lesson, typed, run => { expect run == CommandResult { stdout: printed.utf8_lossy() } })
+}
+
 test "going over a drive prints just what the owner asked for" with scenarios {
   (name, lesson, typed) = each(
     ("refused-exit", "1", "a a e\nsheet\nshow 1\nback\nsheet\nhint\n"),
@@ -50,7 +56,20 @@ test "going over a drive prints just what the owner asked for" with scenarios {
     ("foiled-three-ways", "3", "f\nshow 1\nf\ngive up\nsheet\nundo\nshow 1\n"),
   )
 
-  (_, printed) =
-    transcripts.first_where(((file, _)) => file == "{name}.txt") else panic("it has a transcript")
-  play(lesson, typed, run => { expect run == CommandResult { stdout: printed.utf8_lossy() } })
+  expect_transcript(name, lesson, typed)
+}
+
+test "hints and their warnings are just what the owner asked for" with scenarios {
+  (name, lesson, typed) = each(
+    ("first-hint", "1", "hint\na\nhint\nshow 1\n"),
+    ("four-refusals-spared", "2", "f\nhint\nshow\nhint\n"),
+    ("corrected-to-ahead", "2", "f\ns\nsheet\ngive up\nback\nhint\n"),
+    ("warned-of-the-hearse", "6", "f f\nhint\nf\nsheet\n"),
+    ("wait-or-be-refused", "7", "a e w a f a e\nhint\na\nhint\nshow 2\n"),
+    ("fast-for-exit", "3", "a l\nhint\nshow 1\ngive up\n"),
+    ("hint-after-undo", "5", "f\nhint\nf\nhint\nundo\nhint\n"),
+    ("hint-beside-a-learner", "8", "f f f f l\nhint\na\nsheet\n"),
+  )
+
+  expect_transcript(name, lesson, typed)
 }
