@@ -319,3 +319,68 @@ test "sheet and show change no later answer" {
     expect curious.respond(line).lines == quiet.respond(line).lines
   }
 }
+
+// What the player is told after giving a signal. `correction` is the sheet's, if it marks the turn.
+data Trial { signal: Text, is_refused: Bool, correction: Text? }
+
+fn name_after(phrase: Str, text: Str) -> Text? { (try text.cut_text(phrase).1).cut('.').0 }
+
+// Gives the signal, reads the sheet and the assessment, and takes the turn back. Returns none if
+// the signal can't be given here.
+fn Session.try_out(edit self, signal: Str) -> Trial? {
+  turn = @attempt.turns.size + 1
+  told = @respond(signal).lines.join(" ")
+  if @attempt.turns.size < turn { return none }
+
+  correction = name_after("The signal was ", @respond("sheet").lines[turn - 1])
+  assessment = if @is_over() { told } else { @respond("give up").lines.join(" ") }
+  if name_after("On turn {turn} you signalled {signal}. The signal was ", assessment)
+      is some(name) {
+    expect name == correction
+  } else {
+    // It only passes over a marked turn if an earlier one has the blame.
+    expect correction is none or assessment.contains("On turn ")
+  }
+
+  _ = @respond("back {turn}")
+  Trial { signal, is_refused: told.contains("Your '{signal}' is refused"), correction }
+}
+
+// Tries every signal from here, and expects the hint that's due, judging only by what's printed.
+fn Session.checked_hint(edit self) -> Trial {
+  hint = @respond("hint").lines[0]
+  trials = ["exit", "fast", "ahead", "lane", "wait", "stall"].filter_map(name => @try_out(name))
+  unmarked = trials.filter(trial => trial.correction is none)
+  due = unmarked.first_where(trial => not trial.is_refused) else unmarked[0]
+
+  expect name_after("I would signal ", hint) == due.signal
+  expect hint.contains("Expect it to be refused.") == due.is_refused
+  expect name_after("You signal ", @respond("show 1").lines.join(" ")) == due.signal
+  expect trials.all(trial => trial.correction is none or trial.correction == due.signal)
+  due
+}
+
+test "the hint, its warning, show, the sheet and the assessment agree, turn after turn" {
+  set_time_limit(300s)
+  index = each(0..lessons.size)
+  var game = Session.new(index), rng = random.new(1)
+
+  // The first drive takes every hint, and the rest stray. That's slow in the last lesson.
+  for drive in 0..if index + 1 < lessons.size { 4 } else { 1 } {
+    while not game.is_over() and not game.respond("hint").lines[0].contains("no way out") {
+      hinted = game.checked_hint().signal
+      strays = drive > 0 and rng.below(3) == 0
+      _ = game.respond(if strays { pick(edit rng, Manoeuvre.all).name } else { hinted })
+    }
+
+    _ = game.respond("retry")
+  }
+}
+
+test "they agree on a hint that's refused, whether the rest are refused, slower or a lap later" {
+  set_time_limit(120s)
+  (lesson, signals) = each((6, "f f"), (4, "f s l"), (9, "s a e w a a a a"))
+  var game = Session.new(lesson - 1)
+  for signal in signals.words() { _ = game.respond(signal) }
+  expect game.checked_hint().is_refused
+}
