@@ -2,6 +2,7 @@
 import ./highway_code { signal_refusal }
 import ./perfect_play { is_sure, is_sure_from }
 import ./position { Manoeuvre, Position, Vehicle }
+import ./real_reply { goes_through }
 import ./road { spaces_per_lap }
 import ./scene { Scene, you }
 import ./search { Search }
@@ -90,6 +91,11 @@ pub fn play_turn(edit search: Search, before: Standing, signal: Manoeuvre) -> Tu
     }
   }
 
+  claim if succeeds {
+    (result.yours.manoeuvre == signal)
+      == goes_through(search.scene, before.position, before.fuel, signal)
+  }
+
   vehicle = before.position.vehicles[you]
   if signal_refusal(search.scene, you, vehicle, signal) is some(reason) { fail reason }
   signalled = before.position.with_signal(search.scene, you, signal) else panic("it's allowed")
@@ -159,6 +165,11 @@ pub fn Drive.signal(edit self, signal: Manoeuvre) -> Turn {
   claim if succeeds { result.signal == signal and result.is_lawful(@search.scene) }
   claim @search.scene == old @search.scene
   claim if succeeds { result.concedes_nothing(@search.scene) }
+  claim if succeeds {
+    was = (old self).now()
+    (result.yours.manoeuvre == signal)
+      == goes_through(@search.scene, was.position, was.fuel, signal)
+  }
 
   played = play_turn(edit @search, @now(), signal)
   @turns.push(played)

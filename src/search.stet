@@ -4,6 +4,7 @@ import ./perfect_play {
   more_turns_are_as_good_from, traffic_is_no_help,
 }
 import ./position { Manoeuvre, Position }
+import ./real_reply { after_holding, after_reply, first_that_holds, longest_delay }
 import ./scene { Scene, you }
 import ./turn { Move, follow_in_order, has_left, has_signalled, legal_moves, your_move }
 
@@ -77,6 +78,9 @@ pub fn Search.reply(edit self, signalled: Position, fuel: Int) -> List<Move> {
       == is_sure_from(@scene, signalled, you + 1, turns)
   }
 
+  // Which of the equally good replies it gives doesn't depend on what it remembers.
+  claim (result.last()?.after else signalled) == after_reply(@scene, signalled, fuel)
+
   var delay = 0
   while delay < fuel and not @beats_traffic(signalled, you + 1, delay + 1) { delay += 1 }
 
@@ -87,11 +91,14 @@ pub fn Search.reply(edit self, signalled: Position, fuel: Int) -> List<Move> {
     more_turns_are_as_good_from(@scene, signalled, you + 1, delay + 1, turns)
   }
 
+  prove delay == longest_delay(@scene, signalled, fuel)
+
   var moves = List<Move>(), position = signalled
   for who in you + 1..@scene.drivers.size {
     invariant moves.size == who - 1 and follow_in_order(@scene, signalled, moves)
     invariant position == (moves.last()?.after else signalled)
     invariant has_signalled(position)
+    invariant after_holding(@scene, position, who, delay) == after_reply(@scene, signalled, fuel)
     invariant every turns in 1..=fuel {
       is_sure_from(@scene, position, who, turns) == (turns > delay)
     }
@@ -167,6 +174,8 @@ fn Search.move_that_holds(edit self, position: Position, who: Size, turns: Int) 
   claim if result is some(move) {
     move.is_legal(@scene, position, who) and not is_sure_from(@scene, move.after, who + 1, turns)
   }
+
+  claim if result is some(move) { first_that_holds(@scene, position, who, turns) == move }
 
   moves = legal_moves(@scene, position, who)
   spec all = moves

@@ -6,6 +6,7 @@
 import ./drive { Standing, play_turn }
 import ./perfect_play { fewest_turns, is_sure, is_sure_from, more_turns_are_as_good }
 import ./position { Manoeuvre }
+import ./real_reply { goes_through }
 import ./scene { Scene, you }
 import ./search { Search }
 import ./turn { has_left }
@@ -45,6 +46,11 @@ pub fn best_way(edit search: Search, from: Standing) -> Way? {
   // So its length is exactly the fewest turns, unless you have already left.
   claim if not is_sure(search.scene, from.position, 0) {
     is_quickest(search.scene, from, result?.finish)
+  }
+
+  // It expects a refusal just when there would be one.
+  claim if result is some(way) {
+    way.is_refused == not goes_through(search.scene, from.position, from.fuel, way.signal)
   }
 
   advice = try search.advice(from.position, from.fuel)
@@ -87,6 +93,7 @@ fn best_of(
   signals: [Manoeuvre],
 ) -> Choice {
   claim search.scene == old search.scene and signals.has(result.signal)
+  claim result.is_refused == not goes_through(search.scene, from.position, from.fuel, result.signal)
 
   var choices = List<Choice>()
   for signal in signals {
