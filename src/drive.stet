@@ -2,11 +2,11 @@
 import ./highway_code { signal_refusal }
 import ./perfect_play { is_sure, is_sure_from }
 import ./position { Manoeuvre, Position, Vehicle }
-import ./real_reply { goes_through }
+import ./real_reply { after_reply, goes_through }
 import ./road { spaces_per_lap }
 import ./scene { Scene, you }
 import ./search { Search }
-import ./turn { Move, follow_in_order, has_left, your_move }
+import ./turn { Move, after_signal, follow_in_order, has_left, your_move }
 
 // How things stand between turns. `distance` counts the spaces that you've driven on roundabouts.
 pub data Standing { position: Position, fuel: Size, distance: Size }
@@ -67,6 +67,21 @@ pub fn Turn.moves(self) -> List<(Position, Move)> {
   moves
 }
 
+// Returns how things stand after this signal, the traffic's real reply and your move.
+pub spec fn after_real_turn(scene: Scene, before: Standing, signal: Manoeuvre) -> Standing? {
+  claim if result is some(after) { after.fuel < before.fuel }
+
+  signalled = try after_signal(scene, before.position, you, signal)
+  if before.fuel > 0
+      and your_move(scene, after_reply(scene, signalled, before.fuel)) returns yours
+      and spaces_round(scene, before.position, yours.manoeuvre) returns spaces {
+    distance = try Size.of(before.distance + spaces)
+    return Standing { position: yours.after, fuel: before.fuel - 1, distance }
+  }
+
+  none
+}
+
 // Fails with the `Refusal` if the rules don't allow the signal.
 pub fn play_turn(edit search: Search, before: Standing, signal: Manoeuvre) -> Turn {
   require before.fuel > 0
@@ -94,6 +109,10 @@ pub fn play_turn(edit search: Search, before: Standing, signal: Manoeuvre) -> Tu
   claim if succeeds {
     (result.yours.manoeuvre == signal)
       == goes_through(search.scene, before.position, before.fuel, signal)
+  }
+
+  claim if succeeds {
+    after_real_turn(search.scene, before, signal) == result.after
   }
 
   vehicle = before.position.vehicles[you]

@@ -1,4 +1,5 @@
 // Perfect play for both sides, by searching as many turns ahead as there's fuel for.
+import ./due_hint { are_in_order }
 import ./perfect_play {
   are_turns_on_empty_road, is_sure, is_sure_from, more_turns_are_as_good,
   more_turns_are_as_good_from, traffic_is_no_help,
@@ -44,6 +45,10 @@ pub fn Search.advice(edit self, position: Position, fuel: Int) -> Advice? {
         == (position.with_signal(@scene, you, signal) is some(signalled)
           and is_sure_from(@scene, signalled, you + 1, best.turns))
     }
+  }
+
+  claim if result is some(best) {
+    are_in_order(best.signals) and is_sure(@scene, position, best.turns)
   }
 
   // There's no quicker way, and with no advice there's no way at all.

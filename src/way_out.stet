@@ -4,6 +4,7 @@
 // round once more takes as long as queueing, and then it's the one with the earlier lap. If
 // that leaves a choice of signals, he prefers one that the traffic won't get refused.
 import ./drive { Standing, play_turn }
+import ./due_hint { are_in_order, begins_quickest_way, can_be_out_by, is_due_hint, leads_out_by }
 import ./perfect_play { fewest_turns, is_sure, is_sure_from, more_turns_are_as_good }
 import ./position { Manoeuvre }
 import ./real_reply { goes_through }
@@ -23,6 +24,31 @@ data Choice { signal: Manoeuvre, is_refused: Bool, lap: Int }
 pub spec fn is_quickest(scene: Scene, from: Standing, finish: Finish?) -> Bool {
   turns = fewest_turns(scene, from.position, from.fuel) else return finish is none
   finish is some(end) and end.fuel_left == from.fuel - turns
+}
+
+spec fn are_quickest(scene: Scene, from: Standing, signals: [Manoeuvre]) -> Bool {
+  are_in_order(signals) and every signal: Manoeuvre {
+    signals.has(signal) == begins_quickest_way(scene, from, signal)
+  }
+}
+
+spec fn is_earliest(scene: Scene, from: Standing, earliest: Int) -> Bool {
+  every lap: Int { can_be_out_by(scene, from, lap) == (earliest <= lap) }
+}
+
+spec fn Choice.is_true(self, scene: Scene, from: Standing) -> Bool {
+  @is_refused == not goes_through(scene, from.position, from.fuel, @signal)
+    and every lap: Int { leads_out_by(scene, from, @signal, lap) == (@lap <= lap) }
+}
+
+spec fn Choice.is_best(self, scene: Scene, from: Standing) -> Bool {
+  @is_true(scene, from)
+    and is_due_hint(scene, from, @signal, @lap)
+    and (is_sure(scene, from.position, 0) or is_earliest(scene, from, @lap))
+}
+
+spec fn are_earliest(scene: Scene, laps: Map<Standing, Int>) -> Bool {
+  every from, lap in laps { is_earliest(scene, from, lap) }
 }
 
 // Returns none if the traffic can keep you there until the fuel runs out.
@@ -47,6 +73,8 @@ pub fn best_way(edit search: Search, from: Standing) -> Way? {
   claim if not is_sure(search.scene, from.position, 0) {
     is_quickest(search.scene, from, result?.finish)
   }
+
+  claim if result is some(way) { is_due_hint(search.scene, from, way.signal, way.finish.lap) }
 
   // It expects a refusal just when there would be one.
   claim if result is some(way) {
@@ -92,22 +120,31 @@ fn best_of(
   from: Standing,
   signals: [Manoeuvre],
 ) -> Choice {
-  claim search.scene == old search.scene and signals.has(result.signal)
-  claim result.is_refused == not goes_through(search.scene, from.position, from.fuel, result.signal)
+  proved require are_earliest(search.scene, laps) and are_quickest(search.scene, from, signals)
+  claim search.scene == old search.scene and are_earliest(search.scene, laps)
+  claim signals.has(result.signal) and result.is_best(search.scene, from)
 
   var choices = List<Choice>()
-  for signal in signals {
+  for tried, signal in signals {
+    invariant search.scene == old search.scene and are_earliest(search.scene, laps)
+    invariant choices.size == tried and every index, choice in choices {
+      choice.signal == signals[index] and choice.is_true(search.scene, from)
+    }
+
     played = play_turn(edit search, from, signal) catch _ { panic("advice is legal") }
     lap = earliest_lap(edit search, edit laps, played.after)
     choices.push(Choice { signal, is_refused: played.is_refused(), lap })
   }
 
+  proof least_is_best(search.scene, from, signals, choices)
   choices.min_by(choice => (choice.lap, choice.is_refused))
     else panic("a way out begins with a signal")
 }
 
 fn earliest_lap(edit search: Search, edit laps: Map<Standing, Int>, from: Standing) -> Int {
-  claim search.scene == old search.scene
+  proved require are_earliest(search.scene, laps)
+  claim search.scene == old search.scene and are_earliest(search.scene, laps)
+  claim is_earliest(search.scene, from, result)
 
   if has_left(search.scene, from.position) { return from.lap() }
   if laps.get(from) is some(lap) { return lap }
@@ -115,4 +152,15 @@ fn earliest_lap(edit search: Search, edit laps: Map<Standing, Int>, from: Standi
   lap = best_of(edit search, edit laps, from, advice.signals).lap
   laps[from] = lap
   lap
+}
+
+proof fn least_is_best(scene: Scene, from: Standing, signals: [Manoeuvre], choices: [Choice]) {
+  require are_quickest(scene, from, signals) and choices.size == signals.size
+  require every index, choice in choices {
+    choice.signal == signals[index] and choice.is_true(scene, from)
+  }
+
+  claim if choices.min_by(choice => (choice.lap, choice.is_refused)) is some(least) {
+    least.is_best(scene, from)
+  }
 }
