@@ -1,5 +1,6 @@
 // The instructor drives the way out, by following his own hints. Your drive stays as it is.
 import ./drive { Drive, Standing, Turn, play_turn }
+import ./due_hint { is_due_hint }
 import ./foiled { Block, are_foiled_blocks, foiled_blocks }
 import ./perfect_play { fewest_turns, is_sure }
 import ./scene { Scene }
@@ -11,11 +12,12 @@ import ./way_out { Way, best_way }
 // `number` counts from the start of the lesson.
 pub data Step { number: Int, played: Turn, foiled: List<Block> }
 
-// Tests that it's a legal turn along a quickest sure way out, with just the blocks that were
-// foiled.
+// Tests that it's a legal turn that follows the hint along a quickest sure way out, with just the
+// blocks that were foiled.
 spec fn Step.is_true(self, scene: Scene) -> Bool {
   opaque
   @played.is_lawful(scene)
+    and (any lap: Int { is_due_hint(scene, @played.before, @played.signal, lap) })
     and fewest_turns(scene, @played.before.position, @played.before.fuel) is some(promised)
     and is_sure(scene, @played.after.position, promised - 1)
     and are_foiled_blocks(@foiled, scene, @played, promised)

@@ -1,5 +1,6 @@
 // The turns that the instructor marks, for his sheet and his assessment alike.
 import ./drive { Drive }
+import ./due_hint { is_due_hint }
 import ./perfect_play { fewest_turns, is_sure, more_turns_are_as_good }
 import ./position { Manoeuvre }
 import ./way_out { Finish, Way, best_finish, best_way }
@@ -40,11 +41,20 @@ spec fn are_due_up_to(last: Int, marks: [Slip], attempt: Drive) -> Bool {
     }
 }
 
+// Tests that each mark names the hint for its turn.
+spec fn name_the_hints(marks: [Slip], attempt: Drive) -> Bool {
+  every mark in marks {
+    before = attempt.after_turn(mark.turn - 1)
+    is_due_hint(attempt.search.scene, before, mark.instead.signal, mark.instead.finish.lap)
+  }
+}
+
 pub fn slips(edit attempt: Drive) -> List<Slip> {
   proved require attempt.was_opposed_perfectly()
   claim attempt.search.scene == old attempt.search.scene
 
   claim are_due_up_to(attempt.turns.size, result, old attempt)
+  claim name_the_hints(result, old attempt)
 
   // If there's still a way out, the marks account for every turn that it has slipped by.
   claim if prospect(attempt, attempt.turns.size) is some(total) {
@@ -54,6 +64,7 @@ pub fn slips(edit attempt: Drive) -> List<Slip> {
   var found = List<Slip>()
   for index, played in attempt.turns {
     invariant are_due_up_to(index, found, old attempt)
+    invariant name_the_hints(found, old attempt)
     invariant if prospect(old attempt, index) is some(total) {
       prospect(old attempt, 0) is some(par) and total == par + turns_lost(found)
     }
