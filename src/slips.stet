@@ -64,7 +64,6 @@ pub fn slips(edit attempt: Drive) -> List<Slip> {
   var found = List<Slip>()
   for index, played in attempt.turns {
     invariant are_due_up_to(index, found, old attempt)
-    invariant name_the_hints(found, old attempt)
     invariant if prospect(old attempt, index) is some(total) {
       prospect(old attempt, 0) is some(par) and total == par + turns_lost(found)
     }

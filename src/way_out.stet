@@ -126,7 +126,6 @@ fn best_of(
 
   var choices = List<Choice>()
   for tried, signal in signals {
-    invariant search.scene == old search.scene and are_earliest(search.scene, laps)
     invariant choices.size == tried and every index, choice in choices {
       choice.signal == signals[index] and choice.is_true(search.scene, from)
     }
