@@ -3,7 +3,7 @@
 ## Open questions about the spec
 - Should a signal that goes through be hinted even if it costs a lap? I took it that it shouldn't,
   since the sheet would then blame the hint, or else the instructor would have to name a later lap
-  than you could make. It only comes up in lesson 9, after `s a e w a a`, `a` and `a`. There `fast`
+  than you could make. It only comes up in lesson 9, after `s a e w a a a` and `a`. There `fast`
   goes through and is as quick, but leaves on lap 5. He hints `ahead`, for lap 4, with the warning.
 
 ## Rules that must always hold

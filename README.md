@@ -35,6 +35,11 @@ signalled if it's still legal. In lesson 1, `a a` and then `exit` gets you this:
 `rules` prints the ten rules that everyone obeys, and `why` gives the verdict on every move that
 anyone might have made last turn. `help` lists the rest, such as `hint`, `undo` and `give up`.
 
+`hint` names a signal that begins the quickest sure way out, on the earliest lap. If several do, the
+instructor prefers one that goes through. If the traffic will get his signal refused, he warns you:
+
+    "I would signal fast. Expect it to be refused. We could be out in 12 turns."
+
 In or after a lesson, you can go over the drive with the instructor:
 - `sheet` lists your turns, and marks each one that made the way out worse, as in
   `3. exit, refused. Cost 1 turn. The signal was fast.`
@@ -71,6 +76,16 @@ These hold for any road and any position, in calls that don't panic.
 - So the traffic never lets you out in fewer turns than it has to.
 - The signal that the instructor picks begins a quickest sure way out. He only has none if there's
   no sure way on that fuel.
+- Among equally good replies, the one that the traffic gives doesn't depend on what the search
+  remembers (src/real_reply.stet).
+
+**A hint**
+- Of the quickest signals, it leads to the earliest lap against the traffic's real replies. It goes
+  through if any of those does, and a fixed order settles the rest (src/due_hint.stet). So a turn
+  has just one hint, whatever was asked before.
+- The instructor expects it to be refused just when it would be. Printing the warning is only tested.
+- That same signal is the one that `show` drives, and the one in each mark, from which the sheet and
+  the assessment are written.
 
 **Going over a drive**
 - The sheet adds up: when you win, par plus the turns that are marked as lost is the turns that you
@@ -80,14 +95,15 @@ These hold for any road and any position, in calls that don't panic.
 - Each turn that's shown is legal, and keeps to a quickest sure way out.
 - A block is called foiled just when it was illegal, broke none of rules 1, 2 and 4, and would have
   left you unsure of getting out that soon. The reason that's given is true of it.
-- `sheet` and `show` change nothing but what the search remembers. That this changes no later choice
-  among equally good moves is only tested.
+- `sheet` and `show` change nothing but what the search remembers, on which no reply or hint
+  depends.
 - Going back to a turn keeps just the turns before it, or all of them if it hasn't been driven.
 
 **Where the proofs stop**
 - They take the road's table as given: which space is ahead, which is beside, where an exit turns
   off and which space has priority. They also take each driver's entrance, exit and start as given.
-- They count turns, and say nothing about laps.
+- They take the count of laps as given, and only use it to choose the hint. They say nothing about
+  the laps that are marked on the sheet or named in the assessment.
 - They're about reasons and moves, and not the words that are printed for them.
 
 ## What's only tested
@@ -97,8 +113,11 @@ These hold for any road and any position, in calls that don't panic.
   referee with its own board and its own reading of all ten (src/referee.tests) follows random
   games, in every lesson and in heavy traffic. It has to agree on every move, allowed or refused.
 - Each printed refusal cites a rule and a vehicle that the referee agrees with.
-- Among equally good hints or replies, the one that's chosen doesn't depend on earlier hints, `undo`
-  or `retry`. Every lesson is played beside a copy that remembers nothing.
+- No printed answer depends on earlier hints, `undo` or `retry`. Every lesson is played beside a copy
+  that remembers nothing.
+- As they're printed, the warning is true, and the hint, `show`, the sheet and the assessment name
+  the same signal. Every signal is tried on each turn of each lesson's way out, and on drives that
+  stray from it in the first eight.
 - You really could have left on the lap that the instructor names, and the right turns are blamed.
   Every lesson is driven with a lapse at each turn, and replayed with the instructor's correction.
 - You couldn't have left before the first lap that he names. In every lesson, all possible drives
@@ -110,7 +129,7 @@ These hold for any road and any position, in calls that don't panic.
 - `back` prints what enough undos would, and reopens the lesson. A game with `sheet` and `show`
   thrown in gets the same answers as one without, in the first eight lessons.
 - Counting laps, telling that a lesson is over, the narration, the board and the commands.
-  src/transcripts has eight whole sessions.
+  src/transcripts has sixteen whole sessions.
 
 ## What's checked as it runs
 The game stops if one of these is false.
