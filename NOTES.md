@@ -41,10 +41,10 @@
 - The assessment names the first signal that cost you time or a lap, and the last chance if you
   threw one away. It only counts turns that weren't taken back, and ignores hints.
 - A hint follows the same way out as the assessment, so a signal that was hinted is never blamed.
-- Of the signals that are quickest and lead to the earliest lap, the instructor prefers one that goes
-  through: after the traffic's real reply, you make the very manoeuvre that you signalled. He never
-  gives up a turn or a lap for that. Any tie goes to the first of exit, fast, ahead, lane, wait and
-  stall.
+- Of the signals that are quickest and lead to the earliest lap, the instructor prefers one that
+  goes through: after the traffic's real reply, you make the very manoeuvre that you signalled. He
+  never gives up a turn or a lap for that. Any tie goes to the first of exit, fast, ahead, lane,
+  wait and stall.
 - If the hinted signal will be refused, `hint` adds "Expect it to be refused." Nothing else warns.
 - The prompt names the turn to come, counting from 1.
 - `sheet`, `back` and `show` work in or after a lesson. Their N is a whole number from 1 up, however

@@ -83,7 +83,8 @@ These hold for any road and any position, in calls that don't panic.
 - Of the quickest signals, it leads to the earliest lap against the traffic's real replies. It goes
   through if any of those does, and a fixed order settles the rest (src/due_hint.stet). So a turn
   has just one hint, whatever was asked before.
-- The instructor expects it to be refused just when it would be. Printing the warning is only tested.
+- The instructor expects it to be refused just when it would be. Printing the warning is only
+  tested.
 - That same signal is the one that `show` drives, and the one in each mark, from which the sheet and
   the assessment are written.
 
@@ -113,8 +114,8 @@ These hold for any road and any position, in calls that don't panic.
   referee with its own board and its own reading of all ten (src/referee.tests) follows random
   games, in every lesson and in heavy traffic. It has to agree on every move, allowed or refused.
 - Each printed refusal cites a rule and a vehicle that the referee agrees with.
-- No printed answer depends on earlier hints, `undo` or `retry`. Every lesson is played beside a copy
-  that remembers nothing.
+- No printed answer depends on earlier hints, `undo` or `retry`. Every lesson is played beside a
+  copy that remembers nothing.
 - As they're printed, the warning is true, and the hint, `show`, the sheet and the assessment name
   the same signal. Every signal is tried on each turn of each lesson's way out, and on drives that
   stray from it in the first eight.
