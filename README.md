@@ -48,17 +48,17 @@ In or after a lesson, you can go over the drive with the instructor:
   foiled block: a move that would have held you up, if the rules had allowed it.
 
 ## What's proved
-These hold for any road and any position, in calls that don't panic.
+These hold for any road and any position, unless the game stops with an error.
 
 **A move**
 - No two vehicles are ever in the same space.
-- One function judges every move, yours and the traffic's. It refuses a move just when that breaks
-  one of the ten rules, and the reason is true of the move and of any vehicle that it names. The
-  same goes for signals. src/offences.stet says what breaking each rule means.
+- A move or a signal, yours or the traffic's, is refused just when it breaks one of the ten rules.
+  The reason is true of it, and of any vehicle that's named. src/offences.stet says what breaking
+  each rule means.
 - So nobody drives into or through a vehicle, joins a roundabout past one that has priority, or
   joins or changes lane into the space where a learner has signalled to go.
 - Nobody leaves by a wrong exit, and traffic whose own exit is open can't drive past it. The second
-  learner can't signal to. "Towards your exit" is measured along a shortest way.
+  learner can't signal to drive past its own. "Towards your exit" is measured along a shortest way.
 - A learner does what it signalled unless a rule prevents it, and then goes ahead, or else waits.
   Every vehicle always has a legal move.
 - The mover ends where its manoeuvre leads, with a bus's tail following, and nobody else shifts. A
@@ -67,45 +67,46 @@ These hold for any road and any position, in calls that don't panic.
 **A turn**
 - The turn that's played is your signal, one legal move by each other driver in the order listed,
   and then yours, each from the position that the one before left. It burns one unit of fuel.
-- Each turn begins where the last one ended, whatever has been taken back. A refused signal takes
-  no turn, and a legal one is always played.
+- Each turn begins where the last one ended, whatever has been taken back.
+- A signal that you can't give, such as `lane` where there's only one, takes no turn. Any other
+  takes a turn, even if the traffic then gets it refused.
 
 **Perfect play**
-- The search agrees with plain minimax over every legal move (src/perfect_play.stet), at any depth
-  and whatever it was asked before.
+- The computer's search gives the same answer as trying every legal move (src/perfect_play.stet),
+  however far ahead it looks and whatever it was asked before.
 - So the traffic never lets you out in fewer turns than it has to.
 - The signal that the instructor picks begins a quickest sure way out. He only has none if there's
   no sure way on that fuel.
-- Among equally good replies, the one that the traffic gives doesn't depend on what the search
-  remembers (src/real_reply.stet).
+- Even where several replies are equally good, the same signal on the same turn of the same drive
+  always gets the same one (src/real_reply.stet).
 
 **A hint**
-- Of the quickest signals, it leads to the earliest lap against the traffic's real replies. It goes
-  through if any of those does, and a fixed order settles the rest (src/due_hint.stet). So a turn
-  has just one hint, whatever was asked before.
-- The instructor expects it to be refused just when it would be. Printing the warning is only
-  tested.
-- That same signal is the one that `show` drives, and the one in each mark, from which the sheet and
-  the assessment are written.
+- Of the quickest signals, the instructor keeps those that lead out on the earliest lap, against the
+  replies that the traffic really gives. Of those he prefers one that won't be refused, and then
+  goes by a fixed order (src/due_hint.stet). So a turn has just one hint, whatever was asked before.
+- He expects the hinted signal to be refused just when it would be.
+- `show` drives that same signal on that turn, and he notes the same one if he marks the turn.
 
 **Going over a drive**
 - The sheet adds up: when you win, par plus the turns that are marked as lost is the turns that you
   drove. Par is the quickest sure win.
 - A turn is marked as losing the lesson just when it threw away the last sure way out, and as
   costing turns just when the quickest one now ends that much later.
-- Each turn that's shown is legal, and keeps to a quickest sure way out.
-- A block is called foiled just when it was illegal, broke none of rules 1, 2 and 4, and would have
-  left you unsure of getting out that soon. The reason that's given is true of it.
+- Each turn in `show` is legal, and keeps to a quickest sure way out. That those turns join up into
+  the drive that you'd have by following the hints is only tested.
+- A block is called foiled just when it was illegal, could have been driven (it broke none of rules
+  1, 2 and 4), and would have spoiled that quickest way. The reason that's given is true of it.
 - `sheet` and `show` change nothing but what the search remembers, on which no reply or hint
   depends.
-- Going back to a turn keeps just the turns before it, or all of them if it hasn't been driven.
+- Going back to a turn keeps just the turns before it. If you haven't driven it, you keep them all.
 
 **Where the proofs stop**
 - They take the road's table as given: which space is ahead, which is beside, where an exit turns
   off and which space has priority. They also take each driver's entrance, exit and start as given.
-- They take the count of laps as given, and only use it to choose the hint. They say nothing about
-  the laps that are marked on the sheet or named in the assessment.
-- They're about reasons and moves, and not the words that are printed for them.
+- They take the count of laps as given, and only use it to choose the hint. The laps on the sheet,
+  in the assessment and in `show` are only tested.
+- They cover what the game works out. Reading your commands and printing the answers are only
+  tested, as in printing a rule's number, the hint and its warning, the sheet or the assessment.
 
 ## What's only tested
 - Every lesson can be won before the fuel runs out. The test is exhaustive: it plays the hints
