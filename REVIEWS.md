@@ -29,3 +29,34 @@
 3. The open question in NOTES.md is as it says. In lesson 9, after `s a e w a a a` and `a`, he hints
    `ahead` with the warning, though `fast` goes through and is as quick, because `fast` costs a lap.
    The model finds no other such turn.
+
+## 2027-01-06, at b820b27: no bug found
+
+The review above checked what the game works out, so I looked at what it says, and at how it runs.
+
+**What I tried**
+- A separate checker followed the printed words of 4,150 drives: 500 in each of lessons 1 to 8, and
+  150 in lesson 9. In those 77,000 turns, every sentence of the narration, every reason in a refusal
+  or in `why`, and every "away", "must rest", "may wait" and count of stalls was true. The narrated
+  moves always led to the printed board, and no line was wider than 79 characters.
+- I played 492 drives beside the build from before the hint ticket (8e4bd21). Only the hinted signal
+  and its warning differed, and the two builds were as quick.
+- The given cases match to the letter, but for the one example that turns.jsonl replaces.
+- In a real terminal: Ctrl-D on an empty line and partway through one, Ctrl-C, backspace, an arrow
+  key, and the signals for resizing, stopping and resuming. Through pipes, each prompt arrives
+  before the next line is read. On a full output device it says so, and exits with code 101.
+- 300 drives of lesson 9 in one session, with `retry` and `show`. Memory grew from 125 MB to 321 MB,
+  no command in them took over 1.6 s, and a drive got the same answers after them as before.
+
+**For the owner to decide.** The spec leaves these open, so I don't count them as bugs.
+1. The small talk can tell you that you've missed an exit when you haven't. In lesson 9, follow the
+   hints: `a e a a a f`, and then `f a e a f`. He says "That was our exit, a while back. It will
+   come round again." But the sheet is clean, and Home is on a roundabout that you haven't reached.
+   He said it too early in all 150 drives of that lesson. A player who believes him may undo a good
+   drive.
+2. "Takes its exit" is also said of a road between two roundabouts. In lesson 5, `a a a a a` prints
+   "The Range Rover takes its exit", though its own exit is Silo, like yours, and it's still on its
+   way there.
+3. The one remark about low fuel is skipped if that turn is a stall or a refused exit. In lesson 4,
+   `s f l a l l f l f f a f l e a a a a`, typed one to a line, runs dry without it. The prompt does
+   always show the fuel.
