@@ -73,3 +73,13 @@ test "hints and their warnings are just what the owner asked for" with scenarios
 
   expect_transcript(name, lesson, typed)
 }
+
+test "a new lap is only called a missed exit in a lesson with one roundabout" with scenarios {
+  set_time_limit(120s)
+  (name, lesson, typed) = each(
+    ("exit-not-reached", "9", "a e a a a f\nf a e a f\nsheet\n"),
+    ("exit-passed", "1", "a\n".repeat(8)),
+  )
+
+  expect_transcript(name, lesson, typed)
+}
