@@ -154,6 +154,16 @@ fn Referee.is_towards_exit(self, piece: Piece, manoeuvre: Manoeuvre) -> Bool {
   piece.spaces_to_exit.get(to) is some(left) and left < piece.spaces_to_exit[from]
 }
 
+// Tests that the manoeuvre carries on round from level with the driver's own exit, in either lane.
+pub fn Referee.passes_exit(self, who: Size, manoeuvre: Manoeuvre) -> Bool {
+  piece = @pieces[who]
+  :exit(index, side) = @exit_of(piece.driver) else panic("it's an exit")
+  beyond = hash_step(side) + 1
+  piece.at is some(:outer(_, _) | :inner(_, _))
+    and @path(piece, manoeuvre)
+      .any(to => to == :outer(index, beyond) or to == :inner(index, beyond))
+}
+
 // Lists what would be wrong with the manoeuvre even on an empty road.
 fn Referee.own_faults(self, piece: Piece, manoeuvre: Manoeuvre) -> List<Refusal> {
   var faults = List<Refusal>()

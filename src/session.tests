@@ -1,6 +1,8 @@
 import random
-import ./fixtures { pick }
+import ./drive { Turn }
+import ./fixtures { pick, scattered }
 import ./lessons { Lesson }
+import ./referee { Referee }
 import ./search { Search }
 
 // Returns the answer to the last line.
@@ -383,4 +385,36 @@ test "they agree on a hint that's refused, whether the rest are refused, slower 
   var game = Session.new(lesson - 1)
   for signal in signals.words() { _ = game.respond(signal) }
   expect game.checked_hint().is_refused
+}
+
+// Types any signal that can be given. Returns the turn, and all that was printed as one line.
+fn Session.any_turn(edit self, edit rng: random.Rng) -> (Turn, Text) {
+  position = @attempt.now().position
+  signals = Manoeuvre.all.filter(
+    signal => position.with_signal(@attempt.search.scene, you, signal) is not none
+  )
+  said = @respond(pick(edit rng, signals).name).lines.join(" ")
+  (@attempt.turns.last() else panic("it took a turn"), said)
+}
+
+// You're alone on each lesson's road, with any start, exit and first lap.
+test "he never says that we've passed our exit unless the referee saw it" {
+  var rng = random.new(1), times_said = 0
+  for round in 0..60 * lessons.size {
+    index = round % lessons.size
+    scene = scattered(edit rng, lessons[index].roundabouts, 1)
+    var game = Session { index, attempt: Drive.new(scene, 24, first_lap: 1 + rng.below(100)) }
+    var judge = Referee.new(lessons[index].roundabouts, scene.drivers), has_passed = false
+    while not game.is_over() {
+      (played, said) = game.any_turn(edit rng)
+      if judge.passes_exit(you, played.yours.manoeuvre) { has_passed = true }
+      judge.note_move(you, played.yours.manoeuvre)
+      if said.contains(" our exit") {
+        expect has_passed
+        times_said += 1
+      }
+    }
+  }
+
+  expect times_said > 0
 }
