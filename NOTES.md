@@ -20,6 +20,7 @@
 9. `sheet` and `show` change nothing: every later answer is as if I hadn't asked.
 10. A hint comes with the warning just when its signal would be refused.
 11. The hint, `show`, the sheet and the assessment all name the same signal for the same turn.
+12. The instructor never says that we've passed our exit unless we have.
 
 ## Other rules that a player would notice
 - The rules of the road are the ten that the `rules` command prints.
@@ -35,6 +36,8 @@
 - A move is towards an exit if it leaves fewer spaces to drive there.
 - Every turn burns one unit of fuel, even a wait or a stall. Leaving on the last unit is a win.
 - A lap is eight spaces driven on any roundabouts. Lesson 1 starts on lap 12, and the rest on lap 1.
+- "That was our exit, a while back" is only said in a lesson with one roundabout. With several, he
+  says "That is eight spaces. I am obliged to call it a lap." in its place.
 - Several signals on one line stop at the first that's refused or blocked. A blank line shows the
   board.
 - The traffic has no randomness, so the same signals always get the same replies.

@@ -161,7 +161,8 @@ fn Session.take_turn(edit self, signal: Manoeuvre, edit output: Page) -> Bool {
   }
 
   for line in narration.tell(@attempt.search.scene, played) { output.say(line) }
-  if not @attempt.is_over() and small_talk.remark(played, @index) is some(remark) {
+  if not @attempt.is_over()
+      and small_talk.remark(@attempt.search.scene, played, @index) is some(remark) {
     output.say("\"{remark}\"")
   }
 

@@ -1,10 +1,15 @@
 // What the instructor says to pass the time.
 import ./drive { Turn }
+import ./scene { Scene }
 
 const low_fuel = 4
 
+// A lap is only sure to pass your exit if there's just one roundabout.
+const on_passing_the_exit = "That was our exit, a while back. It will come round again."
+const on_eight_spaces = "That is eight spaces. I am obliged to call it a lap."
+
 const on_a_new_lap: List<Text> = [
-  "That was our exit, a while back. It will come round again.",
+  on_passing_the_exit,
   "My wife and I met on a gyratory. Neither of us could get off.",
   "You are getting very good at this part.",
   "The begonias were not out when we arrived.",
@@ -34,7 +39,7 @@ const on_a_stall: List<Text> = [
 ]
 
 // Returns a remark if the turn calls for one. `lesson` varies the choice.
-pub fn remark(played: Turn, lesson: Size) -> Text? {
+pub fn remark(scene: Scene, played: Turn, lesson: Size) -> Text? {
   if played.signal == :stall { return pick(on_a_stall, lesson) }
   if played.signal == :exit and played.yours.manoeuvre != :exit {
     return pick(on_a_blocked_exit, lesson + played.after.lap())
@@ -42,7 +47,9 @@ pub fn remark(played: Turn, lesson: Size) -> Text? {
 
   if played.after.fuel == low_fuel { return "That light is the fuel. It is not a reward." }
   if played.after.lap() == played.before.lap() { return none }
-  pick(on_a_new_lap, 3 * lesson + played.after.lap())
+  words = pick(on_a_new_lap, 3 * lesson + played.after.lap())
+  if words == on_passing_the_exit and scene.road.roundabouts.size > 1 { return on_eight_spaces }
+  words
 }
 
 fn pick(remarks: [Text], number: Int) -> Text { remarks[number % remarks.size] }

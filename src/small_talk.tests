@@ -4,7 +4,7 @@ test "the instructor speaks up on a blocked exit, on a new lap and as the fuel r
   var attempt = lessons[0].begin(), remarks = List<(Int, Text)>()
   for number in 1..=lessons[0].fuel {
     played = attempt.signal(if number == 3 { :exit } else { :ahead })
-    if remark(played, 0) is some(words) { remarks.push((number, words)) }
+    if remark(attempt.search.scene, played, 0) is some(words) { remarks.push((number, words)) }
   }
 
   expect remarks.map(((number, _)) => number) == [3, 8, 16, 20, 24]
