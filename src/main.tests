@@ -83,3 +83,10 @@ test "a new lap is only called a missed exit in a lesson with one roundabout" wi
 
   expect_transcript(name, lesson, typed)
 }
+
+test "a road between roundabouts isn't called a driver's exit, in play or in show" with scenarios {
+  (name, lesson, typed) =
+    each(("road-between", "5", "a a a a a\nundo\nshow 2\n"), ("roads-shown", "7", "show\n"))
+
+  expect_transcript(name, lesson, typed)
+}

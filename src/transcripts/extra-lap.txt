@@ -58,7 +58,7 @@ The muck spreader rests.
 You go ahead.
 
 You signal ahead.
-The Range Rover takes its exit.
+The Range Rover takes the road to the next roundabout.
 The tractor rests.
 The muck spreader takes its exit.
 You go ahead.

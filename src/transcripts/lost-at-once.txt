@@ -62,7 +62,7 @@ Turn 2, lap 1, fuel 27. Your signal? (ahead, fast, stall)
 You signal ahead.
 The hearse goes ahead.
 The Austin goes ahead.
-The bus takes its exit.
+The bus takes the road to the next roundabout.
 You go ahead.
 
              Estate                                     Hospital
@@ -121,7 +121,7 @@ Turn 2.
 You signal exit.
 The hearse pauses, out of respect.
 The Austin waits at the line, in no hurry.
-The bus takes its exit.
+The bus takes the road to the next roundabout.
 You take the exit.
 
              Estate                                     Hospital

@@ -41,7 +41,7 @@ You go ahead.
 You signal exit.
 The hearse pauses, out of respect.
 The Austin waits at the line, in no hurry.
-The bus takes its exit.
+The bus takes the road to the next roundabout.
 You take the exit.
 
 You signal wait.
