@@ -122,6 +122,19 @@ fn random_turn(edit rng: random.Rng, scene: Scene, before: Standing) -> Turn {
   }
 }
 
+// Returns the first eight turns of a random game, or fewer if you leave.
+fn random_turns(edit rng: random.Rng, scene: Scene) -> List<Turn> {
+  var standing = Standing { position: Position.at_start_of(scene), fuel: 1, distance: 0 }
+  var turns = List<Turn>()
+  while turns.size < 8 and not has_left(scene, standing.position) {
+    played = random_turn(edit rng, scene, standing)
+    standing = played.after
+    turns.push(played)
+  }
+
+  turns
+}
+
 // Reads the rule and the vehicle back out of a printed clause, and expects one of the faults to
 // have both. Returns the rule's number.
 fn checked_rule(scene: Scene, who: Size, clause: Str, faults: [Refusal]) -> Int {
@@ -194,15 +207,37 @@ test "each printed refusal names a rule that's really broken, and the vehicle co
     roundabouts = lessons[round % lessons.size].roundabouts
     scene = scattered(edit rng, roundabouts, 3 + 3 * roundabouts.size)
     var judge = Referee.new(roundabouts, scene.drivers)
-    var standing = Standing { position: Position.at_start_of(scene), fuel: 1, distance: 0 }
-    for _ in 0..8 {
-      played = random_turn(edit rng, scene, standing)
+    for played in random_turns(edit rng, scene) {
       judge.note_signal(you, played.signal)
       cited.extend(checked_rules(edit judge, scene, played))
-      standing = played.after
-      if has_left(scene, standing.position) { break }
     }
   }
 
   expect cited.size == 10
+}
+
+test "a driver is said to take its exit just when the referee sees it take its own" {
+  var rng = random.new(1), own_exits = 0, roads_between = 0
+  for round in 0..20 * lessons.size {
+    roundabouts = lessons[round % lessons.size].roundabouts
+    scene = scattered(edit rng, roundabouts, 2 + 2 * roundabouts.size)
+    var judge = Referee.new(roundabouts, scene.drivers)
+    for played in random_turns(edit rng, scene) {
+      told = tell(scene, played)
+      expect told.has("You take the exit.") == (played.yours.manoeuvre == :exit)
+      for move in played.traffic {
+        judge.note_move(move.who, move.manoeuvre)
+        piece = judge.pieces[move.who]
+        took_own = piece.has_just_moved and piece.at == judge.exit_of(piece.driver)
+        took_road = piece.has_just_moved and piece.at is some(:link(_, _))
+        words = rest_of_line(told, "The {piece.driver.name} ")
+        expect (words == "takes its exit.") == took_own
+        expect (words == "takes the road to the next roundabout.") == took_road
+        if took_own { own_exits += 1 }
+        if took_road { roads_between += 1 }
+      }
+    }
+  }
+
+  expect own_exits > 0 and roads_between > 0
 }
