@@ -21,6 +21,8 @@
 10. A hint comes with the warning just when its signal would be refused.
 11. The hint, `show`, the sheet and the assessment all name the same signal for the same turn.
 12. The instructor never says that we've passed our exit unless we have.
+13. Another driver is said to take its exit just when it takes the one that's listed for it under
+    the board.
 
 ## Other rules that a player would notice
 - The rules of the road are the ten that the `rules` command prints.
@@ -38,6 +40,8 @@
 - A lap is eight spaces driven on any roundabouts. Lesson 1 starts on lap 12, and the rest on lap 1.
 - "That was our exit, a while back" is only said in a lesson with one roundabout. With several, he
   says "That is eight spaces. I am obliged to call it a lap." in its place.
+- Another driver who exits onto a road between two roundabouts "takes the road to the next
+  roundabout", in play and in `show`. Your own line is "You take the exit." for that road too.
 - Several signals on one line stop at the first that's refused or blocked. A blank line shows the
   board.
 - The traffic has no randomness, so the same signals always get the same replies.

@@ -79,7 +79,8 @@ fn deed(scene: Scene, before: Position, move: Move, fuel: Size) -> Text? {
     :ahead => "joins the roundabout"
     :fast => "goes two spaces"
     :lane => if space.place is :inner(_, _) { "moves out a lane" } else { "moves in a lane" }
-    :exit => "takes its exit"
+    :exit if space.exit == scene.routes[move.who].exit => "takes its exit"
+    :exit => "takes the road to the next roundabout"
     :stall => "stalls"
     :wait if vehicle.may_pause and driver.kind == :tractor => "rests"
     :wait if vehicle.signal is some(signal) and signal != :wait => "waits"
