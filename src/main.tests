@@ -90,3 +90,14 @@ test "a road between roundabouts isn't called a driver's exit, in play or in sho
 
   expect_transcript(name, lesson, typed)
 }
+
+test "the fuel remark is made after a refused exit or a stall, but not if you leave"
+    with scenarios {
+  (name, lesson, words) = each(
+    ("low-fuel-refused", "4", "s f l a l l f l f f a f l e undo e a"),
+    ("low-fuel-stalled", "2", "a a a a a a a a a a a f a a a s a"),
+    ("low-fuel-left", "2", "a a a a a a a a a f a a a s a e"),
+  )
+
+  expect_transcript(name, lesson, words.replace(" ", "\n") + "\n")
+}
