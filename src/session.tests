@@ -418,3 +418,36 @@ test "he never says that we've passed our exit unless the referee saw it" {
 
   expect times_said > 0
 }
+
+// The last lesson is slow to drive dry, so test/go_over.sh does that in the built program.
+test "the fuel remark comes just as 4 units are left, even after an undo, and before running dry" {
+  set_time_limit(120s)
+  var rng = random.new(1), occasions = Set<(Manoeuvre, Bool)>()
+  for index in 0..lessons.size - 1 {
+    var game = Session.new(index)
+    for _ in 0..20 {
+      var has_heard = false
+      while not game.is_over() {
+        (played, said) = game.any_turn(edit rng)
+        is_said = said.contains(`"That light is the fuel. It is not a reward."`)
+        expect is_said == (played.after.fuel == 4 and not game.attempt.is_won())
+        if is_said {
+          expect said.count("\"") == 2  // He says nothing else.
+          occasions.add((played.signal, played.is_refused()))
+        }
+
+        // Every stall is taken back, so that there's still one to make when the fuel is low.
+        if played.signal == :stall or rng.below(3) == 0 {
+          _ = game.respond("undo")
+        } else if is_said {
+          has_heard = true
+        }
+      }
+
+      expect has_heard or game.attempt.is_won()
+      _ = game.respond("retry")
+    }
+  }
+
+  expect occasions.has((:stall, false)) and occasions.has((:exit, true))
+}

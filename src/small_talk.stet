@@ -3,6 +3,7 @@ import ./drive { Turn }
 import ./scene { Scene }
 
 const low_fuel = 4
+const on_low_fuel = "That light is the fuel. It is not a reward."
 
 // A lap is only sure to pass your exit if there's just one roundabout.
 const on_passing_the_exit = "That was our exit, a while back. It will come round again."
@@ -40,12 +41,14 @@ const on_a_stall: List<Text> = [
 
 // Returns a remark if the turn calls for one. `lesson` varies the choice.
 pub fn remark(scene: Scene, played: Turn, lesson: Size) -> Text? {
+  claim (result == on_low_fuel) == (played.after.fuel == 4)
+
   if played.signal == :stall { return pick(on_a_stall, lesson) }
   if played.signal == :exit and played.yours.manoeuvre != :exit {
     return pick(on_a_blocked_exit, lesson + played.after.lap())
   }
 
-  if played.after.fuel == low_fuel { return "That light is the fuel. It is not a reward." }
+  if played.after.fuel == low_fuel { return on_low_fuel }
   if played.after.lap() == played.before.lap() { return none }
   words = pick(on_a_new_lap, 3 * lesson + played.after.lap())
   if words == on_passing_the_exit and scene.road.roundabouts.size > 1 { return on_eight_spaces }

@@ -10,3 +10,8 @@ test "the instructor speaks up on a blocked exit, on a new lap and as the fuel r
   expect remarks.map(((number, _)) => number) == [3, 8, 16, 20, 24]
   expect Set.of(remarks.map(((_, words)) => words)).size == remarks.size
 }
+
+// A turn burns one unit, so every drive that runs dry has a turn that leaves just this much.
+test "every lesson starts with enough fuel for it to run low" {
+  expect lessons.all(lesson => lesson.fuel > low_fuel)
+}

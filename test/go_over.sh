@@ -6,6 +6,7 @@ set -e
 { yes ahead | head -n 36; printf 'sheet\nback\nshow\n'; } | timeout 300 "$PROGRAM" 9 > printed
 
 expect() { grep -qxF "$1" printed || { echo "missing: $1"; exit 1; }; }
+expect '"That light is the fuel. It is not a reward."'
 expect '12. ahead. Lost the lesson. The signal was exit.'
 expect 'Par is 22 turns.'
 expect '"That way leaves on lap 3. The car is where you left it."'
