@@ -23,6 +23,7 @@
 12. The instructor never says that we've passed our exit unless we have.
 13. Another driver is said to take its exit just when it takes the one that's listed for it under
     the board.
+14. I never run out of fuel without having heard the fuel remark on that drive.
 
 ## Other rules that a player would notice
 - The rules of the road are the ten that the `rules` command prints.
@@ -42,6 +43,8 @@
   says "That is eight spaces. I am obliged to call it a lap." in its place.
 - Another driver who exits onto a road between two roundabouts "takes the road to the next
   roundabout", in play and in `show`. Your own line is "You take the exit." for that road too.
+- The fuel remark, "That light is the fuel", comes on the turn that leaves 4 units, each time that
+  it's driven, in place of any other small talk. A turn that ends the lesson has no small talk.
 - Several signals on one line stop at the first that's refused or blocked. A blank line shows the
   board.
 - The traffic has no randomness, so the same signals always get the same replies.

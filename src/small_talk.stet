@@ -43,12 +43,12 @@ const on_a_stall: List<Text> = [
 pub fn remark(scene: Scene, played: Turn, lesson: Size) -> Text? {
   claim (result == on_low_fuel) == (played.after.fuel == 4)
 
+  if played.after.fuel == low_fuel { return on_low_fuel }
   if played.signal == :stall { return pick(on_a_stall, lesson) }
   if played.signal == :exit and played.yours.manoeuvre != :exit {
     return pick(on_a_blocked_exit, lesson + played.after.lap())
   }
 
-  if played.after.fuel == low_fuel { return on_low_fuel }
   if played.after.lap() == played.before.lap() { return none }
   words = pick(on_a_new_lap, 3 * lesson + played.after.lap())
   if words == on_passing_the_exit and scene.road.roundabouts.size > 1 { return on_eight_spaces }
