@@ -1,10 +1,7 @@
 # Notes
 
 ## Open questions about the spec
-- Should a signal that goes through be hinted even if it costs a lap? I took it that it shouldn't,
-  since the sheet would then blame the hint, or else the instructor would have to name a later lap
-  than you could make. It only comes up in lesson 9, after `s a e w a a a` and `a`. There `fast`
-  goes through and is as quick, but leaves on lap 5. He hints `ahead`, for lap 4, with the warning.
+None.
 
 ## Rules that must always hold
 1. I can win every lesson before the fuel runs out, whatever the traffic does.
@@ -30,8 +27,6 @@
 - You signal, all of the traffic takes its turn knowing that, and then you make the manoeuvre.
 - The traffic looks ahead through every turn that the fuel allows, so it plays perfectly. It plays
   to keep you for the most turns, and doesn't try to add laps.
-- The lap on which you could have left is the one on which the quickest sure way out ends, and the
-  earliest if several are as quick. A slower way never counts, even with an earlier lap.
 - A signal that could never be legal from where you are is refused at once, and costs nothing. One
   that the traffic blocks costs the turn.
 - A move that breaks several rules is explained by just one of them. Once the move that rule 3 or 8
@@ -45,8 +40,7 @@
   roundabout", in play and in `show`. Your own line is "You take the exit." for that road too.
 - The fuel remark, "That light is the fuel", comes on the turn that leaves 4 units, each time that
   it's driven, in place of any other small talk. A turn that ends the lesson has no small talk.
-- Several signals on one line stop at the first that's refused or blocked. A blank line shows the
-  board.
+- A blank line shows the board.
 - The traffic has no randomness, so the same signals always get the same replies.
 - The assessment names the first signal that cost you time or a lap, and the last chance if you
   threw one away. It only counts turns that weren't taken back, and ignores hints.

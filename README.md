@@ -32,6 +32,9 @@ signalled if it's still legal. In lesson 1, `a a` and then `exit` gets you this:
                | ^     = |
                   Pond
 
+Several signals on one line stop at the first that you can't give, or that's refused. The rest are
+set aside, even if the instructor expected that refusal.
+
 `rules` prints the ten rules that everyone obeys, and `why` gives the verdict on every move that
 anyone might have made last turn. `help` lists the rest, such as `hint`, `undo` and `give up`.
 
@@ -46,6 +49,9 @@ In or after a lesson, you can go over the drive with the instructor:
 - `back 3` returns to turn 3, and plain `back` to the latest mark.
 - `show` drives the way out for you to watch, or `show 2` its first two turns. It points out each
   foiled block: a move that would have held you up, if the rules had allowed it.
+
+The laps in the assessment and in `show` count only the quickest sure ways out, and are the earliest
+of those. A slower way doesn't count, even where it ends on an earlier lap.
 
 ## What's proved
 These hold for any road and any position, unless the game stops with an error.
