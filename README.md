@@ -106,6 +106,10 @@ These hold for any road and any position, unless the game stops with an error.
   depends.
 - Going back to a turn keeps just the turns before it. If you haven't driven it, you keep them all.
 
+**Small talk**
+- The remark that's chosen for a turn is the one about fuel just when that turn leaves 4 units. That
+  it's then printed, unless you've left, is only tested.
+
 **Where the proofs stop**
 - They take the road's table as given: which space is ahead, which is beside, where an exit turns
   off and which space has priority. They also take each driver's entrance, exit and start as given.
@@ -136,8 +140,12 @@ These hold for any road and any position, unless the game stops with an error.
   and in scattered traffic. It also agrees on the play that follows a move that's only supposed.
 - `back` prints what enough undos would, and reopens the lesson. A game with `sheet` and `show`
   thrown in gets the same answers as one without, in the first eight lessons.
+- The instructor only says that you've passed your exit if you have, and another driver is said to
+  take its exit just when it takes its own. The referee follows random games on every lesson's road.
+- You never run dry without having heard the fuel remark, whatever you take back. That's tried on
+  random drives in the first eight lessons, and on one plain drive in the last.
 - Counting laps, telling that a lesson is over, the narration, the board and the commands.
-  src/transcripts has sixteen whole sessions.
+  src/transcripts has twenty-three whole sessions.
 
 ## What's checked as it runs
 The game stops if one of these is false.
