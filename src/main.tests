@@ -20,8 +20,10 @@ test "nothing is read after quit" with scenarios {
   })
 }
 
-test "a lesson that doesn't exist is refused" with scenarios {
-  play(each("0", "99", "x"), "", run => { expect run.exit_code == 2 and run.stdout == "" })
+test "a lesson that doesn't exist is rejected" with scenarios {
+  play(each("0", "10", "99", "x"), "", run => {
+    expect run.exit_code == 2 and run.stdout == "" and run.stderr.lower_ascii().contains("lesson")
+  })
 }
 
 test "input that isn't text is just not understood" with scenarios {
@@ -100,4 +102,35 @@ test "the fuel remark is made after a refused exit or a stall, but not if you le
   )
 
   expect_transcript(name, lesson, words.replace(" ", "\n") + "\n")
+}
+
+test "a warned hint is kept if the signals that go through are slower, lose, or cost a lap"
+    with scenarios {
+  set_time_limit(120s)
+  (name, lesson, typed) = each(
+    ("warned-hint-saves-turns", "6", "a a f\nhint\nl\nsheet\nback\nhint\n"),
+    ("warned-hint-saves-the-lesson", "6", "a a l s f\nhint\na\nhint\nsheet\ngive up\n"),
+    ("warned-hint-saves-a-lap", "9", "s a e w a a a\na\nhint\nf\nsheet\n"),
+  )
+
+  expect_transcript(name, lesson, typed)
+}
+
+test "the help, changing lessons, signals that can't be given and the endings" with scenarios {
+  (name, lesson, typed) = each(
+    (
+      "help-rules-and-lessons",
+      "",
+      "help\nrules\nlessons\nlesson 0\nlesson 10\nlesson 9\nnext\nquit\nlook\n",
+    ),
+    (
+      "signals-not-given",
+      "",
+      "undo\nwhy\nlane ahead\nA  Ahead e a\nreverse\n\ne\ns\nw\nu\nretry\n",
+    ),
+    ("won-and-undone", "4", "f a a f f\nstall\nwhy\nlane exit a\nhint\nundo\ne\nnext\n"),
+    ("given-up", "1", "a a a\ngive up\na\nundo\nhint\ngive up\nretry\ngive up\n"),
+  )
+
+  expect_transcript(name, lesson, typed)
 }
