@@ -1,6 +1,6 @@
 import random
 import ./drive { Standing, play_turn }
-import ./fixtures { circle, other, outer, pick, player }
+import ./fixtures { after_signals, best_signal, circle, other, outer, pick, player }
 import ./lessons { lessons }
 import ./position { Manoeuvre }
 import ./scene { you }
@@ -10,8 +10,8 @@ import ./turn { has_left }
 
 // The quickest way out is stall, ahead, exit.
 fn assessment(fuel: Size, signals: [Manoeuvre]) -> List<Text> {
-  var attempt = Drive.new(circle([player(outer(1)), other(:car, outer(2))]), fuel, first_lap: 12)
-  for signal in signals { _ = attempt.signal(signal) }
+  scene = circle([player(outer(1)), other(:car, outer(2))])
+  var attempt = after_signals(Drive.new(scene, fuel, first_lap: 12), signals)
   assess(edit attempt)
 }
 
@@ -30,8 +30,7 @@ test "leaving a lap late" {
 }
 
 test "leaving on the right lap, but late" {
-  var attempt = Drive.new(circle([player(outer(0))]), 9)
-  for signal in [Manoeuvre.ahead, :ahead, :exit] { _ = attempt.signal(signal) }
+  var attempt = after_signals(Drive.new(circle([player(outer(0))]), 9), [:ahead, :ahead, :exit])
   expect assess(edit attempt) == [
     "You could have left on lap 1. You did, 1 turn late.",
     "On turn 1 you signalled ahead. The signal was fast.",
@@ -64,10 +63,6 @@ fn number_after(phrase: Str, text: Str) -> Int {
   (word_after(phrase, text) else "").to_int() else panic("a number follows")
 }
 
-fn hinted_signal(edit attempt: Drive) -> Manoeuvre? {
-  best_way(edit attempt.search, attempt.now())?.signal
-}
-
 // Goes back to the turn that the remark names, if it names one, and does as it says. Returns the
 // lap on which you then leave.
 fn lap_by_following(take attempt: Drive, remark: Str) -> Int {
@@ -77,7 +72,7 @@ fn lap_by_following(take attempt: Drive, remark: Str) -> Int {
   }
 
   while not attempt.is_over() {
-    _ = attempt.signal(hinted_signal(edit attempt) else panic("there's a way out"))
+    _ = attempt.signal(best_signal(edit attempt) else panic("there's a way out"))
   }
 
   expect attempt.is_won() and attempt.now().lap() == counted_lap(attempt)
@@ -123,7 +118,7 @@ test "you really could have left on each lap that's named" (signals: List<Manoeu
   var attempt = lessons[each(0, 1, 2)].begin()
   for wanted in signals {
     if attempt.is_over() { break }
-    signal = wanted else hinted_signal(edit attempt) else continue
+    signal = wanted else best_signal(edit attempt) else continue
     _ = attempt.signal(signal) catch _ { continue }
   }
 
@@ -225,7 +220,7 @@ fn drive_with_lapse(edit attempt: Drive, edit rng: random.Rng, lapse: Int, recov
   attempt.restart()
   while not attempt.is_over() {
     is_careless = lapse <= attempt.turns.size < recovery
-    hint = if is_careless { none } else { hinted_signal(edit attempt) }
+    hint = if is_careless { none } else { best_signal(edit attempt) }
     _ = attempt.signal(hint else pick(edit rng, Manoeuvre.all)) catch _ { continue }
   }
 }

@@ -1,11 +1,6 @@
+import ./fixtures { best_signal, driven }
 import ./lessons { lessons }
 import ./position { Manoeuvre }
-
-fn driven(lesson: Int, signals: [Manoeuvre]) -> Drive {
-  var attempt = lessons[lesson - 1].begin()
-  for signal in signals { _ = attempt.signal(signal) }
-  attempt
-}
 
 // Returns the number of the first turn that's shown, which has to begin as yours did or would.
 fn start_of(take attempt: Drive, is_over: Bool) -> Int {
@@ -35,8 +30,8 @@ test "it's the drive that you'd have by following the hints" {
   var attempt = lessons[each(0..lessons.size)].begin()
   shown = demonstrate(edit attempt, false, none)
   for step in shown.steps {
-    hint = best_way(edit attempt.search, attempt.now()) else panic("there's a way out")
-    expect attempt.signal(hint.signal) == step.played and attempt.turns.size == step.number
+    signal = best_signal(edit attempt) else panic("there's a way out")
+    expect attempt.signal(signal) == step.played and attempt.turns.size == step.number
   }
 
   expect attempt.is_won() and attempt.now().lap() == shown.lap

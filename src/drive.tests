@@ -1,4 +1,4 @@
-import ./fixtures { circle, other, outer, player }
+import ./fixtures { after_signals, circle, other, outer, player }
 import ./highway_code { Refusal }
 
 fn behind_a_car(fuel: Size) -> Drive {
@@ -20,8 +20,8 @@ test "a signal that's refused costs no fuel" {
 }
 
 test "a lap is eight spaces, at any speed" {
-  var attempt = Drive.new(circle([player(outer(1))]), 9, first_lap: 12)
-  for signal in [Manoeuvre.fast, :lane, :stall, :fast, :fast] { _ = attempt.signal(signal) }
+  fresh = Drive.new(circle([player(outer(1))]), 9, first_lap: 12)
+  var attempt = after_signals(fresh, [:fast, :lane, :stall, :fast, :fast])
   expect attempt.now().lap() == 12
   _ = attempt.signal(:ahead)
   expect attempt.now().lap() == 13

@@ -1,7 +1,12 @@
-// Scenes for the tests to share.
+// Scenes and drives for the tests to share.
 import random
+import ./drive { Drive }
+import ./lessons { lessons }
+import ./position { Manoeuvre, Position }
 import ./road { Place, Road, Roundabout }
 import ./scene { Driver, Kind, Scene, you }
+import ./turn { legal_moves, your_move }
+import ./way_out { best_way }
 
 // One roundabout with two lanes, whose roads are named N, E, S and W.
 pub fn circle(drivers: [Driver]) -> Scene {
@@ -53,4 +58,31 @@ pub fn scattered(edit rng: random.Rng, roundabouts: [Roundabout], vehicles: Size
   }
 
   Scene.new(roundabouts, drivers)
+}
+
+pub fn after_signals(take attempt: Drive, signals: [Manoeuvre]) -> Drive {
+  for signal in signals { _ = attempt.signal(signal) }
+  attempt
+}
+
+// `lesson` counts from 1, as it does for the player.
+pub fn driven(lesson: Int, signals: [Manoeuvre]) -> Drive {
+  after_signals(lessons[lesson - 1].begin(), signals)
+}
+
+// Returns none if there's no sure way out.
+pub fn best_signal(edit attempt: Drive) -> Manoeuvre? {
+  best_way(edit attempt.search, attempt.now())?.signal
+}
+
+// Lists where the turn could end, for every legal reply to your signal. Tests judge the search by
+// this, so it mustn't use the search.
+pub fn after_every_reply(scene: Scene, signalled: Position) -> List<Position> {
+  var positions: List<Position> = [signalled]
+  for who in 1..scene.drivers.size {
+    positions = positions.flat_map(from => legal_moves(scene, from, who).map(move => move.after))
+  }
+
+  expect not positions.is_empty()
+  positions.map(position => your_move(scene, position).after)
 }

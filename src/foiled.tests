@@ -15,7 +15,7 @@ fn after_each_signal(judge: Referee, who: Size) -> List<Referee> {
 }
 
 // There's more than one outcome for the second learner, who goes on to signal.
-fn outcomes(judge: Referee, who: Size, manoeuvre: Manoeuvre) -> List<Referee> {
+fn after_move(judge: Referee, who: Size, manoeuvre: Manoeuvre) -> List<Referee> {
   var next = copy judge
   next.note_move(who, manoeuvre)
   if who != you and next.pieces[who].driver.kind == :learner {
@@ -28,7 +28,7 @@ fn outcomes(judge: Referee, who: Size, manoeuvre: Manoeuvre) -> List<Referee> {
 fn after_each_move(judge: Referee, who: Size) -> List<Referee> {
   Manoeuvre.all
     .filter(manoeuvre => judge.faults(who, manoeuvre).is_empty())
-    .flat_map(manoeuvre => outcomes(judge, who, manoeuvre))
+    .flat_map(manoeuvre => after_move(judge, who, manoeuvre))
 }
 
 // Plain minimax, from partway through a turn.
@@ -72,7 +72,7 @@ fn checked_blocks(edit attempt: Drive) -> List<Block> {
           continue
         }
 
-        if not outcomes(judge, who, manoeuvre).all(next => gets_out(next, who + 1, promised)) {
+        if not after_move(judge, who, manoeuvre).all(next => gets_out(next, who + 1, promised)) {
           due.push((who, manoeuvre))
         }
       }

@@ -1,24 +1,13 @@
 import ./board
+import ./fixtures { after_every_reply }
 import ./highway_code
 import ./position { Manoeuvre, Position }
 import ./scene { you }
 import ./search { Search }
-import ./turn { has_left, legal_moves, your_move }
+import ./turn { has_left }
 
 // A separate prototype of the rules, which the lessons were designed with, gave these numbers.
-const turns_needed: List<Int> = [7, 8, 12, 8, 15, 13, 16, 10, 22]
-
-// Lists every position that the traffic could leave you in, after this signal.
-fn outcomes(scene: Scene, position: Position, signal: Manoeuvre) -> List<Position> {
-  signalled = position.with_signal(scene, you, signal) else panic("the signal is legal")
-  var positions: List<Position> = [signalled]
-  for who in 1..scene.drivers.size {
-    positions = positions.flat_map(from => legal_moves(scene, from, who).map(move => move.after))
-  }
-
-  expect not positions.is_empty()
-  positions.map(last => your_move(scene, last).after)
-}
+const pars: List<Int> = [7, 8, 12, 8, 15, 13, 16, 10, 22]
 
 // The search only proposes your signals here, and a hint is always one of them. Every legal reply
 // to each is then played out, so this doesn't depend on the search being right.
@@ -34,7 +23,8 @@ test "every lesson can be won on its fuel, whatever the traffic does" {
       advice = search.advice(position, lessons[index].fuel - turns) else panic("there's no way out")
       expect not advice.signals.is_empty()
       for signal in advice.signals {
-        next.extend(outcomes(scene, position, signal).filter(after => not has_left(scene, after)))
+        signalled = position.with_signal(scene, you, signal) else panic("the signal is legal")
+        next.extend(after_every_reply(scene, signalled).filter(after => not has_left(scene, after)))
       }
     }
 
@@ -43,7 +33,7 @@ test "every lesson can be won on its fuel, whatever the traffic does" {
   }
 
   expect turns <= lessons[index].fuel
-  expect turns == turns_needed[index]
+  expect turns == pars[index]
 }
 
 // Gives the signal that would get nearest to the exit if the road were empty.

@@ -1,6 +1,6 @@
 import random
 import ./drive { Drive, Standing }
-import ./fixtures { circle, inner, other, outer, pick, player, scattered }
+import ./fixtures { after_signals, circle, inner, other, outer, pick, player, scattered }
 import ./highway_code { Refusal }
 import ./lessons { lessons }
 import ./referee { Referee, citation }
@@ -10,8 +10,7 @@ import ./turn { has_left, legal_moves, your_move }
 
 fn last_turn(drivers: [Driver], signals: [Manoeuvre]) -> (Scene, Turn) {
   scene = circle(drivers)
-  var attempt = Drive.new(scene, 6)
-  for signal in signals { _ = attempt.signal(signal) }
+  attempt = after_signals(Drive.new(scene, 6), signals)
   (scene, attempt.turns.last() else panic("there was a signal"))
 }
 

@@ -1,4 +1,4 @@
-import ./fixtures { circle, inner, other, outer, player }
+import ./fixtures { after_every_reply, circle, inner, other, outer, player }
 import ./scene { Driver, Kind }
 
 // Plain minimax, with no memory and no cut-offs.
@@ -6,17 +6,8 @@ fn plain_can_leave(scene: Scene, position: Position, turns: Int) -> Bool {
   if has_left(scene, position) { return true }
   turns > 0 and Manoeuvre.all.any(signal => {
     position.with_signal(scene, you, signal) is some(signalled)
-      and outcomes(scene, signalled).all(next => plain_can_leave(scene, next, turns - 1))
+      and after_every_reply(scene, signalled).all(next => plain_can_leave(scene, next, turns - 1))
   })
-}
-
-fn outcomes(scene: Scene, signalled: Position) -> List<Position> {
-  var positions: List<Position> = [signalled]
-  for who in 1..scene.drivers.size {
-    positions = positions.flat_map(from => legal_moves(scene, from, who).map(move => move.after))
-  }
-
-  positions.map(position => your_move(scene, position).after)
 }
 
 fn plain_turns(scene: Scene, position: Position, fuel: Int) -> Int {
@@ -48,7 +39,8 @@ test "it agrees with plain minimax, for you and for the traffic" (
 
   for signal in Manoeuvre.all {
     signalled = start.with_signal(scene, you, signal) else continue
-    longest = outcomes(scene, signalled).map(next => plain_turns(scene, next, fuel - 1)).max()
+    longest =
+      after_every_reply(scene, signalled).map(next => plain_turns(scene, next, fuel - 1)).max()
     chosen = your_move(scene, search.reply(signalled, fuel)[1].after).after
     expect plain_turns(scene, chosen, fuel - 1) == longest
     if advice is some(best) {

@@ -1,9 +1,8 @@
-import ./lessons { lessons }
+import ./fixtures { driven }
 import ./position { Manoeuvre }
 
 fn sheet_after(lesson: Int, signals: [Manoeuvre]) -> List<Text> {
-  var attempt = lessons[lesson - 1].begin()
-  for signal in signals { _ = attempt.signal(signal) }
+  var attempt = driven(lesson, signals)
   write(edit attempt)
 }
 

@@ -1,11 +1,5 @@
 import ./drive { Drive }
-import ./lessons { lessons }
-
-fn driven(lesson: Int, signals: [Manoeuvre]) -> Drive {
-  var attempt = lessons[lesson - 1].begin()
-  for signal in signals { _ = attempt.signal(signal) }
-  attempt
-}
+import ./fixtures { driven }
 
 fn Drive.way(edit self) -> Way {
   best_way(edit @search, @now()) else panic("there's a way out")
