@@ -1,4 +1,5 @@
 import random
+import ./dialogue { number_after, text_after }
 import ./drive { Standing, play_turn }
 import ./fixtures { after_signals, best_signal, circle, other, outer, pick, player }
 import ./lessons { lessons }
@@ -53,20 +54,10 @@ test "a later chance is missed too" {
   ]
 }
 
-// Returns the word after the first occurrence of the phrase.
-fn word_after(phrase: Str, text: Str) -> Text? {
-  rest = try text.cut_text(phrase).1
-  (try rest.words().first()).trim_suffix(".")
-}
-
-fn number_after(phrase: Str, text: Str) -> Int {
-  (word_after(phrase, text) else "").to_int() else panic("a number follows")
-}
-
 // Goes back to the turn that the remark names, if it names one, and does as it says. Returns the
 // lap on which you then leave.
 fn lap_by_following(take attempt: Drive, remark: Str) -> Int {
-  if word_after("The signal was ", remark) is some(name) {
+  if text_after("The signal was ", remark) is some(name) {
     while attempt.turns.size >= number_after("On turn ", remark) { _ = attempt.undo() }
     _ = attempt.signal(Manoeuvre.from_name(name) else panic("it's a signal"))
   }
@@ -134,10 +125,10 @@ fn turns_needed(edit search: Search, from: Standing) -> Int? {
 }
 
 // The fewest turns in all that you could still be sure of, and the earliest lap in that time.
-type Prospect = (Int, Int)
+type Outlook = (Int, Int)
 
 // Follows every signal that loses no time, a turn at a time, and looks at where they all end.
-fn prospect(edit search: Search, from: Standing, done: Int) -> Prospect? {
+fn outlook(edit search: Search, from: Standing, done: Int) -> Outlook? {
   turns = try turns_needed(edit search, from)
   var reached = Set.of([from])
   for left in reverse 0..turns {
@@ -157,11 +148,11 @@ fn prospect(edit search: Search, from: Standing, done: Int) -> Prospect? {
   (done + turns, reached.map(end => end.lap()).min() else panic("a sure way ends"))
 }
 
-// Returns the prospect at the start, and after each turn.
-fn prospects(edit attempt: Drive) -> List<Prospect?> {
-  var totals = List<Prospect?>()
+// Returns the outlook at the start, and after each turn.
+fn outlooks(edit attempt: Drive) -> List<Outlook?> {
+  var totals = List<Outlook?>()
   for done, standing in [attempt.start] + attempt.turns.map(played => played.after) {
-    totals.push(prospect(edit attempt.search, standing, done))
+    totals.push(outlook(edit attempt.search, standing, done))
   }
 
   totals
@@ -169,7 +160,7 @@ fn prospects(edit attempt: Drive) -> List<Prospect?> {
 
 // The turns to blame are the first that cost time or a lap, and any that threw away the last
 // chance.
-fn expect_fair_blame(attempt: Drive, totals: [Prospect?], remarks: [Text]) {
+fn expect_fair_blame(attempt: Drive, totals: [Outlook?], remarks: [Text]) {
   var due = List<Int>()
   if totals.find_where(total => total != totals[0]) is some(turn) { due.push(turn) }
   if totals.find(none) is some(turn) { _ = due.push_unique(turn) }
@@ -177,11 +168,11 @@ fn expect_fair_blame(attempt: Drive, totals: [Prospect?], remarks: [Text]) {
   blames = remarks.filter(remark => remark.contains("On turn "))
   expect blames.map(blame => number_after("On turn ", blame)) == due
   for index, blame in blames {
-    expect word_after("you signalled ", blame) == attempt.turns[due[index] - 1].signal.name
+    expect text_after("you signalled ", blame) == attempt.turns[due[index] - 1].signal.name
   }
 }
 
-fn mark_due(earlier: Prospect?, later: Prospect?) -> Text? {
+fn mark_due(earlier: Outlook?, later: Outlook?) -> Text? {
   (turns, lap) = try earlier
   (turns_now, lap_now) = later else return "Lost the lesson."
   if turns_now > turns {
@@ -192,7 +183,7 @@ fn mark_due(earlier: Prospect?, later: Prospect?) -> Text? {
 }
 
 // Each row has the mark that's due, and a win's printed numbers add up.
-fn expect_fair_sheet(edit attempt: Drive, totals: [Prospect?]) {
+fn expect_fair_sheet(edit attempt: Drive, totals: [Outlook?]) {
   lines = sheet.write(edit attempt)
   expect lines.size == attempt.turns.size + 1
   for index, played in attempt.turns {
@@ -234,7 +225,7 @@ test "in every lesson, the assessment and the sheet are true to each lapse" {
     for length in [1, 2, attempt.start.fuel] {
       drive_with_lapse(edit attempt, edit rng, lapse, lapse + length)
       remarks = checked_assessment(edit attempt)
-      totals = prospects(edit attempt)
+      totals = outlooks(edit attempt)
       expect_fair_blame(attempt, totals, remarks)
       expect_fair_sheet(edit attempt, totals)
       said += remarks.join(" ")

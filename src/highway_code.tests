@@ -2,24 +2,24 @@ import ./fixtures { circle, inner, other, outer, player }
 import ./road { Place }
 import ./scene { Driver }
 
-type Trial { scene: Scene, position: Position }
+type Situation { scene: Scene, position: Position }
 
 // The player has signalled, and the traffic hasn't moved yet.
-fn trial(drivers: [Driver], signal: Manoeuvre = :ahead) -> Trial {
+fn situation(drivers: [Driver], signal: Manoeuvre = :ahead) -> Situation {
   scene = circle(drivers)
   position = Position.at_start_of(scene).with_signal(scene, you, signal) else panic("a bad signal")
-  Trial { scene, position }
+  Situation { scene, position }
 }
 
-fn Trial.refusal(self, who: Size, manoeuvre: Manoeuvre) -> Refusal? {
+fn Situation.refusal(self, who: Size, manoeuvre: Manoeuvre) -> Refusal? {
   refusal(@scene, @position, who, manoeuvre)
 }
 
-fn Trial.allowed(self, who: Size) -> List<Manoeuvre> {
+fn Situation.allowed(self, who: Size) -> List<Manoeuvre> {
   Manoeuvre.all.filter(manoeuvre => @refusal(who, manoeuvre) is none)
 }
 
-fn Trial.make(edit self, who: Size, manoeuvre: Manoeuvre) {
+fn Situation.make(edit self, who: Size, manoeuvre: Manoeuvre) {
   @position = @position.after(@scene, who, manoeuvre) else panic("an illegal move")
 }
 
@@ -45,8 +45,8 @@ test "signals that the road or the battery rules out" {
 }
 
 test "only cars and learners go fast or change lanes" {
-  expect trial([player(inner(3)), other(:car, outer(6))]).allowed(1) == [:ahead, :fast, :lane]
-  heavy = trial([player(inner(3)), other(each(:bus, :tractor, :hearse), outer(6))])
+  expect situation([player(inner(3)), other(:car, outer(6))]).allowed(1) == [:ahead, :fast, :lane]
+  heavy = situation([player(inner(3)), other(each(:bus, :tractor, :hearse), outer(6))])
   expect heavy.allowed(1) == [:ahead]
   expect heavy.refusal(1, :fast) == :too_heavy
   expect heavy.refusal(1, :stall) == :not_a_learner
@@ -54,7 +54,7 @@ test "only cars and learners go fast or change lanes" {
 
 test "a tractor has to rest after a move, and a hearse may" (is_tractor: Bool) {
   var state =
-    trial([player(inner(3)), other(if is_tractor { :tractor } else { :hearse }, outer(6))])
+    situation([player(inner(3)), other(if is_tractor { :tractor } else { :hearse }, outer(6))])
   state.make(1, :ahead)
   expect state.allowed(1) == if is_tractor { [:wait] } else { [:ahead, :wait] }
   state.make(1, :wait)
@@ -62,29 +62,29 @@ test "a tractor has to rest after a move, and a hearse may" (is_tractor: Bool) {
 }
 
 test "nobody drives into or through another vehicle" {
-  state = trial([player(outer(7)), other(:car, outer(6)), other(:car, outer(5))])
+  state = situation([player(outer(7)), other(:car, outer(6)), other(:car, outer(5))])
   expect state.refusal(1, each(:ahead, :fast)) == :occupied(you)
   expect state.refusal(2, :fast) == :occupied(1)
   expect state.allowed(1) == [:lane]
 }
 
 test "an entrance gives way to the outer lane" {
-  expect trial([player(inner(3)), other(:car, west_entrance)]).allowed(1) == [:ahead, :wait]
-  state = trial([player(inner(3)), other(:car, west_entrance), other(:tractor, outer(6))])
+  expect situation([player(inner(3)), other(:car, west_entrance)]).allowed(1) == [:ahead, :wait]
+  state = situation([player(inner(3)), other(:car, west_entrance), other(:tractor, outer(6))])
   expect state.refusal(1, :ahead) == :must_give_way(2)
   expect state.allowed(1) == [:wait]
 }
 
 test "nobody pulls into a space that a learner has signalled for" {
   drivers = [player(outer(5)), other(:car, west_entrance), other(:car, inner(5))]
-  expect trial(drivers, :ahead).refusal(1, :ahead) is none
-  expect trial(drivers, :fast).refusal(1, :ahead) == :must_leave_room(you)
-  expect trial(drivers, each(:ahead, :fast)).refusal(2, :lane) == :must_leave_room(you)
-  expect trial(drivers, :stall).refusal(2, :lane) is none
+  expect situation(drivers, :ahead).refusal(1, :ahead) is none
+  expect situation(drivers, :fast).refusal(1, :ahead) == :must_leave_room(you)
+  expect situation(drivers, each(:ahead, :fast)).refusal(2, :lane) == :must_leave_room(you)
+  expect situation(drivers, :stall).refusal(2, :lane) is none
 }
 
 test "a vehicle keeps its own lane, whatever a learner signals" {
-  var state = trial([player(inner(5)), other(:car, outer(5))], :lane)
+  var state = situation([player(inner(5)), other(:car, outer(5))], :lane)
   expect state.allowed(you) == [:lane]
   expect state.refusal(you, :ahead) == :signalled_otherwise
   state.make(1, :ahead)
@@ -93,20 +93,20 @@ test "a vehicle keeps its own lane, whatever a learner signals" {
 }
 
 test "a bus stays behind a learner, and holds up an entrance" {
-  state = trial([player(inner(1)), other(:bus, outer(0)), other(:car, west_entrance)], :stall)
+  state = situation([player(inner(1)), other(:bus, outer(0)), other(:car, west_entrance)], :stall)
   expect state.refusal(1, :ahead) == :must_leave_room(you)
   expect state.allowed(1) == [:wait]
   expect state.refusal(2, :ahead) == :occupied(1)
 }
 
 test "nobody passes a hearse" {
-  state = trial([player(inner(5)), other(:hearse, outer(6)), other(:car, inner(4))])
+  state = situation([player(inner(5)), other(:hearse, outer(6)), other(:car, inner(4))])
   expect state.refusal(you, :ahead) == :would_pass_hearse(1)
   expect state.allowed(you) == [:wait]
 }
 
 test "traffic takes its exit, may pause there once, and comes back" {
-  var state = trial([player(inner(5)), other(:car, outer(1))])
+  var state = situation([player(inner(5)), other(:car, outer(1))])
   expect state.refusal(1, each(:fast, :lane)) == :exit_is_due
   journey: List<List<Manoeuvre>> = [[:ahead], [:exit], [:ahead, :wait], [:ahead], [:ahead]]
   for allowed in journey {
@@ -118,21 +118,21 @@ test "traffic takes its exit, may pause there once, and comes back" {
 }
 
 test "traffic whose exit is blocked goes round again" {
-  state = trial([player(inner(5)), other(:car, outer(2)), other(:car, :exit(0, :east))])
+  state = situation([player(inner(5)), other(:car, outer(2)), other(:car, :exit(0, :east))])
   expect state.refusal(1, :exit) == :occupied(2)
   expect state.allowed(1) == [:ahead]
 }
 
 // Rules 3 and 8 only bind a driver while the move that they ask for is legal.
 test "once a move is blocked, it's rule 9 that forbids a different one" {
-  blocked = trial([player(inner(5)), other(:car, outer(2)), other(:car, :exit(0, :east))])
+  blocked = situation([player(inner(5)), other(:car, outer(2)), other(:car, :exit(0, :east))])
   expect blocked.refusal(1, each(:fast, :lane)) == :must_go_ahead
-  signalled = trial([player(outer(2)), other(:car, :exit(0, :east))], :exit)
+  signalled = situation([player(outer(2)), other(:car, :exit(0, :east))], :exit)
   expect signalled.refusal(you, :fast) == :must_go_ahead
 }
 
 test "the back of a bus leaves an exit one turn after its front" {
-  var state = trial([player(inner(5)), other(:bus, outer(2))])
+  var state = situation([player(inner(5)), other(:bus, outer(2))])
   exit = state.scene.road.id_of(:exit(0, :east))
   for (manoeuvre, is_there) in [
     (Manoeuvre.exit, true),
@@ -145,7 +145,7 @@ test "the back of a bus leaves an exit one turn after its front" {
 }
 
 test "the second learner has to signal for its exit" {
-  state = trial([player(inner(5)), other(:learner, outer(2))])
+  state = situation([player(inner(5)), other(:learner, outer(2))])
   expect signal_refusal(state.scene, 1, state.position.vehicles[1], :ahead) == :exit_is_due
   expect signal_refusal(state.scene, 1, state.position.vehicles[1], :exit) is none
 }

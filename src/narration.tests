@@ -1,4 +1,5 @@
 import random
+import ./dialogue { text_after }
 import ./drive { Drive, Standing }
 import ./fixtures { after_signals, circle, inner, other, outer, pick, player, scattered }
 import ./highway_code { Refusal }
@@ -137,8 +138,7 @@ fn random_turns(edit rng: random.Rng, scene: Scene) -> List<Turn> {
 // Reads the rule and the vehicle back out of a printed clause, and expects one of the faults to
 // have both. Returns the rule's number.
 fn checked_rule(scene: Scene, who: Size, clause: Str, faults: [Refusal]) -> Int {
-  number = (clause.cut_text("(rule ").1 else "").trim_chars(ascii_set(").")).to_int()
-    else panic("it cites a rule")
+  number = text_after("(rule ", clause)?.trim_suffix(")").to_int() else panic("it cites a rule")
   named = if who != you and clause.words().has("you") {
     some(you)
   } else {
@@ -151,7 +151,7 @@ fn checked_rule(scene: Scene, who: Size, clause: Str, faults: [Refusal]) -> Int 
 
 // Checks all that's printed about a turn's refusals. Returns the rules that were cited.
 fn checked_rules(edit judge: Referee, scene: Scene, played: Turn) -> List<Int> {
-  told = tell(scene, played)
+  told = tell(scene, played).join("\n")
   why = verdicts(scene, played)
   var cited = List<Int>()
   for index, move in played.traffic + [played.yours] {
@@ -171,15 +171,15 @@ fn checked_rules(edit judge: Referee, scene: Scene, played: Turn) -> List<Int> {
 
     if judge.pieces[who].signal is some(signal) {
       whose: Text = if who == you { "Your" } else { "The {name}'s" }
-      report = rest_of_line(told, "{whose} '{signal.name}' is refused: ")
+      report = text_after("\n{whose} '{signal.name}' is refused: ", told)
       expect (report is none) == (move.manoeuvre == signal)
       if report is some(clause) {
         _ = checked_rule(scene, who, clause, judge.faults(who, signal))
       }
     }
 
-    held_up =
-      rest_of_line(told, if who == you { "Nor can you go ahead: " } else { "The {name} waits: " })
+    opening: Text = if who == you { "Nor can you go ahead" } else { "The {name} waits" }
+    held_up = text_after("\n{opening}: ", told)
     if held_up is some(clause) {
       _ = checked_rule(scene, who, clause, judge.faults(who, :ahead))
     }
@@ -194,10 +194,6 @@ fn checked_rules(edit judge: Referee, scene: Scene, played: Turn) -> List<Int> {
   }
 
   cited
-}
-
-fn rest_of_line(lines: [Text], start: Str) -> Text? {
-  (try lines.first_where(line => line.starts_with(start))).trim_prefix(start)
 }
 
 test "each printed refusal names a rule that's really broken, and the vehicle concerned" {
@@ -229,9 +225,9 @@ test "a driver is said to take its exit just when the referee sees it take its o
         piece = judge.pieces[move.who]
         took_own = piece.has_just_moved and piece.at == judge.exit_of(piece.driver)
         took_road = piece.has_just_moved and piece.at is some(:link(_, _))
-        words = rest_of_line(told, "The {piece.driver.name} ")
-        expect (words == "takes its exit.") == took_own
-        expect (words == "takes the road to the next roundabout.") == took_road
+        name = piece.driver.name
+        expect told.has("The {name} takes its exit.") == took_own
+        expect told.has("The {name} takes the road to the next roundabout.") == took_road
         if took_own { own_exits += 1 }
         if took_road { roads_between += 1 }
       }

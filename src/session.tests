@@ -1,16 +1,10 @@
 import random
+import ./dialogue { answer, hinted_signal, text_after }
 import ./drive { Turn }
 import ./fixtures { pick, scattered }
 import ./lessons { Lesson }
 import ./referee { Referee }
 import ./search { Search }
-
-// Returns the answer to the last line.
-fn answer(lesson: Int, lines: [Str]) -> List<Text> {
-  var game = Session.new(lesson - 1), output = Page {}
-  for line in lines { output = game.respond(line) }
-  output.lines
-}
 
 test "a signal that's refused is explained, and takes no turn" {
   expect answer(1, ["lane ahead"]) == [
@@ -240,8 +234,7 @@ test "following the hints wins each lesson without a fault, on pages that fit th
   set_time_limit(120s)
   var game = Session.new(each(0..lessons.size)), lines = game.greet().lines
   while not game.is_over() {
-    hint = game.respond("hint").lines[0]
-    signal = hint.trim_prefix(`"I would signal `).cut('.').0
+    signal = hinted_signal(game.respond("hint").lines) else panic("there's a way out")
     lines.append(game.respond(signal).lines)
     lines.append(game.respond("why").lines)
   }
@@ -271,15 +264,14 @@ fn Session.respond_as_if_new(edit self, line: Str) -> List<Text> {
   lines
 }
 
-fn Session.hinted_signal(edit self) -> Text {
-  @respond_as_if_new("hint")[0].trim_prefix(`"I would signal `).cut('.').0
-}
-
 fn Session.wander(edit self, seed: u64, steps: Size, choices: [Str]) {
   var rng = random.new(seed)
   for _ in 0..steps {
     line = pick(edit rng, choices)
-    _ = @respond_as_if_new(if line == "hint" { @hinted_signal() } else { line })
+    said = @respond_as_if_new(line)
+
+    // It takes each hint. If there's none to take, it types something that isn't recognised.
+    if line == "hint" { _ = @respond_as_if_new(hinted_signal(said) else "pardon") }
   }
 }
 
@@ -299,10 +291,10 @@ test "nor does one in the last lesson" {
   set_time_limit(120s)
   var game = Session.new(lessons.size - 1)
   for line in ["a a", "undo", "f", "retry"] { _ = game.respond(line) }
-  _ = game.hinted_signal()
+  _ = game.respond_as_if_new("hint")
   for _ in 0..12 {
-    way = best_way(edit game.attempt.search, game.attempt.now()) else panic("there's a way out")
-    _ = game.respond(way.signal.name)
+    signal = hinted_signal(game.respond("hint").lines) else panic("there's a way out")
+    _ = game.respond(signal)
   }
 
   game.wander(1, 16, ["hint", "hint", "a", "f", "e", "undo"])
@@ -325,8 +317,6 @@ test "sheet and show change no later answer" {
 // What the player is told after giving a signal. `correction` is the sheet's, if it marks the turn.
 data Trial { signal: Text, is_refused: Bool, correction: Text? }
 
-fn name_after(phrase: Str, text: Str) -> Text? { (try text.cut_text(phrase).1).cut('.').0 }
-
 // Gives the signal, reads the sheet and the assessment, and takes the turn back. Returns none if
 // the signal can't be given here.
 fn Session.try_out(edit self, signal: Str) -> Trial? {
@@ -334,9 +324,9 @@ fn Session.try_out(edit self, signal: Str) -> Trial? {
   told = @respond(signal).lines.join(" ")
   if @attempt.turns.size < turn { return none }
 
-  correction = name_after("The signal was ", @respond("sheet").lines[turn - 1])
+  correction = text_after("The signal was ", @respond("sheet").lines[turn - 1])
   assessment = if @is_over() { told } else { @respond("give up").lines.join(" ") }
-  if name_after("On turn {turn} you signalled {signal}. The signal was ", assessment)
+  if text_after("On turn {turn} you signalled {signal}. The signal was ", assessment)
       is some(name) {
     expect name == correction
   } else {
@@ -350,14 +340,14 @@ fn Session.try_out(edit self, signal: Str) -> Trial? {
 
 // Tries every signal from here, and expects the hint that's due, judging only by what's printed.
 fn Session.checked_hint(edit self) -> Trial {
-  hint = @respond("hint").lines[0]
+  hint = @respond("hint").lines
   trials = ["exit", "fast", "ahead", "lane", "wait", "stall"].filter_map(name => @try_out(name))
   unmarked = trials.filter(trial => trial.correction is none)
   due = unmarked.first_where(trial => not trial.is_refused) else unmarked[0]
 
-  expect name_after("I would signal ", hint) == due.signal
-  expect hint.contains("Expect it to be refused.") == due.is_refused
-  expect name_after("You signal ", @respond("show 1").lines.join(" ")) == due.signal
+  expect hinted_signal(hint) == due.signal
+  expect hint[0].contains("Expect it to be refused.") == due.is_refused
+  expect text_after("You signal ", @respond("show 1").lines.join(" ")) == due.signal
   expect trials.all(trial => trial.correction is none or trial.correction == due.signal)
   due
 }
