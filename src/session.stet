@@ -47,7 +47,7 @@ const help: List<Text> = [
 // `index` says which lesson is being driven.
 pub type Session {
   index: Size,
-  attempt: Drive,
+  pub readonly attempt: Drive,
   has_given_up: Bool = false,
   pub readonly has_quit: Bool = false,
 }
@@ -55,7 +55,7 @@ pub type Session {
 
 pub fn Session.new(index: Size) -> Session { Session { index, attempt: lessons[index].begin() } }
 
-fn Session.is_over(self) -> Bool { @has_given_up or @attempt.is_over() }
+pub fn Session.is_over(self) -> Bool { @has_given_up or @attempt.is_over() }
 
 spec fn Session.is_same_game_as(self, other: Session) -> Bool {
   @index == other.index

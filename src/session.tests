@@ -1,10 +1,20 @@
 import random
-import ./dialogue { answer, hinted_signal, text_after }
+import ./dialogue { answer }
 import ./drive { Turn }
 import ./fixtures { pick, scattered }
-import ./lessons { Lesson }
 import ./referee { Referee }
 import ./search { Search }
+
+// For tests that need a drive of their own making. `index` counts from 0.
+pub fn session_with(index: Size, take attempt: Drive) -> Session { Session { index, attempt } }
+
+// Returns a copy that has searched nothing yet. The game is left as it was.
+pub fn forgetful_copy(edit game: Session) -> Session {
+  remembered = replace(edit game.attempt.search, Search.new(game.attempt.search.scene))
+  forgetful = copy game
+  game.attempt.search = remembered
+  forgetful
+}
 
 test "a signal that's refused is explained, and takes no turn" {
   expect answer(1, ["lane ahead"]) == [
@@ -45,34 +55,11 @@ test "the rules and the help fit the terminal" {
   expect answer(1, [each("rules", "help", "lessons")]).all(line => line.size < 80)
 }
 
-test "a hint gives the next signal, or says that there's no way out" {
-  expect answer(1, ["a a", "hint"])[0] == `"I would signal fast. We could be out in 5 turns."`
-  expect answer(1, ["a ".repeat(23), "hint"])[0].contains("no way out")
-}
-
-test "a hint warns of a refusal, and nothing else does" {
-  expect answer(6, ["f f", "hint"])[0]
-    == `"I would signal fast. Expect it to be refused. We could be out in 12 turns."`
-  expect answer(6, ["f f", "f"]).has("Your 'fast' is refused: the hearse is in the way (rule 4).")
-
-  // Here the lane change is marked, and the signal to give instead was one that's refused.
-  expect answer(6, ["a a f", "hint"])[0].contains("fast. Expect it to be refused.")
-  said = answer(6, ["a a f", "l", each("sheet", "give up")]).join(" ")
-  expect said.contains("The signal was") and not said.contains("Expect")
-  expect not answer(6, ["f f", "show"]).join(" ").contains("Expect")
-}
-
 test "what show drove in the first two lessons can be typed on one line" {
   lesson = each(1, 2)
   signals = answer(lesson, ["show"]).filter_map(line => line.strip_prefix("You signal "))
   expect answer(lesson, [signals.join(" ").replace(".", "")])
     .any(line => line.ends_with(`. You did."`))
-}
-
-test "a hint counts on all of the fuel, and no more" {
-  fuel = each(6, 7)
-  var game = Session { index: 0, attempt: Lesson { ..lessons[0], fuel }.begin() }
-  expect game.respond("hint").lines[0].contains(if fuel == 7 { "in 7 turns" } else { "no way out" })
 }
 
 test "the whole rule book can be read, under the numbers that refusals cite" {
@@ -230,19 +217,6 @@ test "whatever is typed, the answer fits the terminal and ends with a question" 
   }
 }
 
-test "following the hints wins each lesson without a fault, on pages that fit the terminal" {
-  set_time_limit(120s)
-  var game = Session.new(each(0..lessons.size)), lines = game.greet().lines
-  while not game.is_over() {
-    signal = hinted_signal(game.respond("hint").lines) else panic("there's a way out")
-    lines.append(game.respond(signal).lines)
-    lines.append(game.respond("why").lines)
-  }
-
-  expect game.attempt.is_won() and lines.all(line => line.size < 80)
-  expect lines.any(line => line.ends_with(`. You did."`))
-}
-
 test "in lesson 4, a stall pins the bus where it shuts an entrance" {
   expect answer(4, ["f a a f f", "stall"])[1..4] == [
     "You signal stall.",
@@ -250,131 +224,6 @@ test "in lesson 4, a stall pins the bus where it shuts an entrance" {
     "The Cortina waits: it must give way to the bus (rule 5).",
   ]
   expect answer(4, ["f a a f f", "stall lane exit"]).has(`"You could have left on lap 2. You did."`)
-}
-
-// Types the line, and expects the same answer from a copy of the game that has searched nothing
-// yet.
-fn Session.respond_as_if_new(edit self, line: Str) -> List<Text> {
-  remembered = replace(edit @attempt.search, Search.new(@attempt.search.scene))
-  var forgetful = copy self
-  @attempt.search = remembered
-
-  lines = @respond(line).lines
-  expect forgetful.respond(line).lines == lines and forgetful.attempt.turns == @attempt.turns
-  lines
-}
-
-fn Session.wander(edit self, seed: u64, steps: Size, choices: [Str]) {
-  var rng = random.new(seed)
-  for _ in 0..steps {
-    line = pick(edit rng, choices)
-    said = @respond_as_if_new(line)
-
-    // It takes each hint. If there's none to take, it types something that isn't recognised.
-    if line == "hint" { _ = @respond_as_if_new(hinted_signal(said) else "pardon") }
-  }
-}
-
-// The proof covers how good each answer is. This also covers which of several equal ones is given.
-test "no answer depends on what was asked before" {
-  set_time_limit(120s)
-  seed = u64(each(0..6))
-  var game = Session.new(each(0..lessons.size - 1))
-  game.wander(seed, 24, [
-    "hint", "hint", "hint", "hint", "a", "a a a", "f", "f f", "l", "e", "w", "s", "undo", "undo",
-    "retry", "give up",
-  ])
-}
-
-// A new search of the last lesson is slow, so this makes few of them far from the exit.
-test "nor does one in the last lesson" {
-  set_time_limit(120s)
-  var game = Session.new(lessons.size - 1)
-  for line in ["a a", "undo", "f", "retry"] { _ = game.respond(line) }
-  _ = game.respond_as_if_new("hint")
-  for _ in 0..12 {
-    signal = hinted_signal(game.respond("hint").lines) else panic("there's a way out")
-    _ = game.respond(signal)
-  }
-
-  game.wander(1, 16, ["hint", "hint", "a", "f", "e", "undo"])
-}
-
-test "sheet and show change no later answer" {
-  set_time_limit(120s)
-  index = each(0..lessons.size - 1)
-  var curious = Session.new(index), quiet = Session.new(index), rng = random.new(u64(each(0..3)))
-  for _ in 0..20 {
-    _ = curious.respond(pick(edit rng, ["sheet", "show", "show 1"]))
-    line = pick(edit rng, [
-      "a", "a a a", "f", "f f", "l", "e", "w", "s", "hint", "why", "undo", "back", "back 2",
-      "give up", "sheet", "show 2",
-    ])
-    expect curious.respond(line).lines == quiet.respond(line).lines
-  }
-}
-
-// What the player is told after giving a signal. `correction` is the sheet's, if it marks the turn.
-data Trial { signal: Text, is_refused: Bool, correction: Text? }
-
-// Gives the signal, reads the sheet and the assessment, and takes the turn back. Returns none if
-// the signal can't be given here.
-fn Session.try_out(edit self, signal: Str) -> Trial? {
-  turn = @attempt.turns.size + 1
-  told = @respond(signal).lines.join(" ")
-  if @attempt.turns.size < turn { return none }
-
-  correction = text_after("The signal was ", @respond("sheet").lines[turn - 1])
-  assessment = if @is_over() { told } else { @respond("give up").lines.join(" ") }
-  if text_after("On turn {turn} you signalled {signal}. The signal was ", assessment)
-      is some(name) {
-    expect name == correction
-  } else {
-    // It only passes over a marked turn if an earlier one has the blame.
-    expect correction is none or assessment.contains("On turn ")
-  }
-
-  _ = @respond("back {turn}")
-  Trial { signal, is_refused: told.contains("Your '{signal}' is refused"), correction }
-}
-
-// Tries every signal from here, and expects the hint that's due, judging only by what's printed.
-fn Session.checked_hint(edit self) -> Trial {
-  hint = @respond("hint").lines
-  trials = ["exit", "fast", "ahead", "lane", "wait", "stall"].filter_map(name => @try_out(name))
-  unmarked = trials.filter(trial => trial.correction is none)
-  due = unmarked.first_where(trial => not trial.is_refused) else unmarked[0]
-
-  expect hinted_signal(hint) == due.signal
-  expect hint[0].contains("Expect it to be refused.") == due.is_refused
-  expect text_after("You signal ", @respond("show 1").lines.join(" ")) == due.signal
-  expect trials.all(trial => trial.correction is none or trial.correction == due.signal)
-  due
-}
-
-test "the hint, its warning, show, the sheet and the assessment agree, turn after turn" {
-  set_time_limit(300s)
-  index = each(0..lessons.size)
-  var game = Session.new(index), rng = random.new(1)
-
-  // The first drive takes every hint, and the rest stray. That's slow in the last lesson.
-  for drive in 0..if index + 1 < lessons.size { 4 } else { 1 } {
-    while not game.is_over() and not game.respond("hint").lines[0].contains("no way out") {
-      hinted = game.checked_hint().signal
-      strays = drive > 0 and rng.below(3) == 0
-      _ = game.respond(if strays { pick(edit rng, Manoeuvre.all).name } else { hinted })
-    }
-
-    _ = game.respond("retry")
-  }
-}
-
-test "they agree on a hint that's refused, whether the rest are refused, slower or a lap later" {
-  set_time_limit(120s)
-  (lesson, signals) = each((6, "f f"), (4, "f s l"), (9, "s a e w a a a a"))
-  var game = Session.new(lesson - 1)
-  for signal in signals.words() { _ = game.respond(signal) }
-  expect game.checked_hint().is_refused
 }
 
 // Types any signal that can be given. Returns the turn, and all that was printed as one line.
