@@ -1,3 +1,4 @@
+import ./dialogue { answer }
 import ./drive { Drive }
 import ./fixtures { circle, inner, other, outer, player }
 import ./road { Place }
@@ -21,4 +22,9 @@ test "the legend says who has to stand still next, and who may" {
     "  T  tractor        W to E, must rest",
     "  H  hearse         W to E, may wait",
   ]
+}
+
+test "the legend shows the other learner's signal" {
+  expect answer(8, ["look"])
+    .has("  L  learner        Barracks to Canal, signalling ahead, 1 stall left")
 }

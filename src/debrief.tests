@@ -1,5 +1,5 @@
 import random
-import ./dialogue { number_after, text_after }
+import ./dialogue { answer, number_after, text_after }
 import ./drive { Standing, play_turn }
 import ./fixtures { after_signals, best_signal, circle, other, outer, pick, player }
 import ./lessons { lessons }
@@ -52,6 +52,33 @@ test "a later chance is missed too" {
     "On turn 1 you signalled ahead. The signal was stall.",
     "Your last chance was to leave on lap 13. On turn 6 you signalled ahead. The signal was exit.",
   ]
+}
+
+test "giving up ends the lesson with an assessment" {
+  expect answer(1, ["a a a", "give up"])
+    .join(" ")
+    .contains(
+      `"You could have left on lap 13. On turn 3 you signalled ahead. The signal was fast."`
+    )
+  expect answer(1, ["give up", each("a", "hint", "give up")])[0] == "This lesson is over."
+}
+
+// Types each signal on a line of its own, so that a blocked one doesn't stop the rest.
+fn ending(lesson: Int, signals: Str) -> Text { answer(lesson, signals.words().list()).join(" ") }
+
+test "lesson 7 can be left on lap 1, and the instructor knows it" {
+  expect ending(7, "a e w a a a a e a a a a a s a e").contains("You have left, on lap 1.")
+  expect answer(7, ["give up"]).join(" ").contains("You could have left on lap 1.")
+}
+
+test "an extra lap is a mistake, even if it takes no longer" {
+  expect ending(5, "a a a a a a e a a a a a s a e").contains("You have left, on lap 2.")
+
+  said = ending(5, "a a a a a a f f f f e a a f e")
+  expect said.contains("You have left, on lap 3.")
+  expect said.contains(
+    `"You could have left on lap 2. On turn 7 you signalled fast. The signal was exit."`
+  )
 }
 
 // Goes back to the turn that the remark names, if it names one, and does as it says. Returns the

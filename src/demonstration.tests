@@ -1,3 +1,4 @@
+import ./dialogue { answer }
 import ./fixtures { best_signal, driven }
 import ./lessons { lessons }
 import ./position { Manoeuvre }
@@ -43,4 +44,36 @@ test "a limit cuts the turns short, but not the lap" {
   limit = each(1, 6, 7, 8)
   expect demonstrate(edit attempt, false, limit)
     == Demonstration { steps: whole.steps.first_items(limit), lap: 13 }
+}
+
+test "show heads each turn, makes no small talk, and ends with your own board" {
+  lines = answer(1, ["a a", "show"])
+  expect lines.filter(line => line.starts_with("Turn ") and line.ends_with("."))
+    == ["Turn 3.", "Turn 4.", "Turn 5.", "Turn 6.", "Turn 7."]
+  expect lines.filter(line => line.starts_with("\""))
+    == [`"That way leaves on lap 13. The car is where you left it."`]
+
+  own = answer(1, ["a a", "look"])
+  expect lines.last_items(own.size) == own
+  expect answer(1, ["a a", "show 99999999999999999999"]) == lines
+}
+
+test "show lists each foiled block after the turn's moves, with the reason that why gives" {
+  expect answer(3, ["f", "show 1"])[5..13] == [
+    "You go two spaces, in second gear.",
+    "The Jaguar's 'ahead' would have held you up, but it must head for its exit",
+    "(rule 8).",
+    "The Jaguar's 'fast' would have held you up, but it must head for its exit (rule",
+    "8).",
+    "The Jaguar's 'lane' would have held you up, but it must leave you room (rule",
+    "6).",
+    "",
+  ]
+}
+
+test "what show drove in the first two lessons can be typed on one line" {
+  lesson = each(1, 2)
+  signals = answer(lesson, ["show"]).filter_map(line => line.strip_prefix("You signal "))
+  expect answer(lesson, [signals.join(" ").replace(".", "")])
+    .any(line => line.ends_with(`. You did."`))
 }

@@ -1,4 +1,5 @@
 import ./board
+import ./dialogue { answer }
 import ./fixtures { after_every_reply }
 import ./highway_code
 import ./position { Manoeuvre, Position }
@@ -55,6 +56,15 @@ test "simply driving to the exit never works" {
   var attempt = lessons[each(0..lessons.size)].begin()
   while not attempt.is_over() { _ = attempt.signal(obvious_signal(attempt)) }
   expect not attempt.is_won()
+}
+
+test "in lesson 4, a stall pins the bus where it shuts an entrance" {
+  expect answer(4, ["f a a f f", "stall"])[1..4] == [
+    "You signal stall.",
+    "The bus waits: it must leave you room (rule 6).",
+    "The Cortina waits: it must give way to the bus (rule 5).",
+  ]
+  expect answer(4, ["f a a f f", "stall lane exit"]).has(`"You could have left on lap 2. You did."`)
 }
 
 test "each board fits the terminal, and each vehicle has its own letter" {

@@ -1,5 +1,5 @@
 import random
-import ./dialogue { text_after }
+import ./dialogue { answer, text_after }
 import ./drive { Drive, Standing }
 import ./fixtures { after_signals, circle, inner, other, outer, pick, player, scattered }
 import ./highway_code { Refusal }
@@ -66,6 +66,11 @@ test "every move of every driver gets a verdict" {
     "  wait   no, you may not choose to wait here (rule 9)",
     "  stall  no, you may not stall on a # space (rule 10)",
   ]
+}
+
+test "why shows that a block was illegal, once somebody has moved" {
+  expect answer(1, ["why"])[0] == "Nobody has moved yet."
+  expect answer(1, ["a a f f f", "why"]).has("  ahead  no, it must give way to you (rule 5)")
 }
 
 test "each move of a car's round trip is told as it happened" {

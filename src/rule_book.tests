@@ -1,3 +1,4 @@
+import ./dialogue { answer }
 import ./fixtures { circle, other, outer, player }
 
 fn explained(who: Size, reason: Refusal) -> Text {
@@ -31,3 +32,30 @@ test "every other reason has its own words too" {
 
 // The wording of "Keep moving" cites these two by number.
 expect Rule.signal.number() == 3 and Rule.exit.number() == 8
+
+test "the whole rule book can be read, under the numbers that refusals cite" {
+  book = answer(1, ["rules"]).join(" ").words().list().join(" ")
+  headings = [
+    "Follow the road",
+    "Know your vehicle",
+    "Signal",
+    "Keep clear",
+    "Give way",
+    "Leave learners room",
+    "Show respect",
+    "Take your exit",
+    "Keep moving",
+    "Stall considerately",
+  ]
+  for index, rule in Rule.all {
+    expect rule.wording().starts_with(headings[index])
+      and book.contains("{index + 1}. {rule.wording()}")
+  }
+}
+
+test "the book allows what a tractor does off the board, which is to come back without a rest" {
+  expect answer(5, ["a a", "a"]).has("The tractor drives off, having forgotten something.")
+  expect answer(5, ["a a a", "a"]).has("The tractor is back at the Top Field entrance.")
+  expect Rule.vehicle.wording().contains("rests for a turn after every move that ends on the board")
+  expect Rule.exit.wording().contains("returns to its entrance on its next turn")
+}

@@ -1,3 +1,4 @@
+import ./dialogue { answer }
 import ./fixtures { driven }
 import ./position { Manoeuvre }
 
@@ -35,4 +36,9 @@ test "each slip is marked, until the lesson is lost" {
 test "a lap is marked, even if it takes no longer" {
   expect sheet_after(5, List.filled(6, Manoeuvre.ahead) + [:fast])[6]
     == " 7. fast. Cost 1 lap. The signal was exit."
+}
+
+test "the sheet leaves out what was taken back, and can be read after the lesson" {
+  expect answer(1, ["a a e", "undo", "give up", "sheet"]).first_items(3)
+    == [" 1. ahead.", " 2. ahead.", "Par is 7 turns."]
 }

@@ -44,15 +44,15 @@ pub fn remark(scene: Scene, played: Turn, lesson: Size) -> Text? {
   claim (result == on_low_fuel) == (played.after.fuel == 4)
 
   if played.after.fuel == low_fuel { return on_low_fuel }
-  if played.signal == :stall { return pick(on_a_stall, lesson) }
+  if played.signal == :stall { return in_rotation(on_a_stall, lesson) }
   if played.signal == :exit and played.yours.manoeuvre != :exit {
-    return pick(on_a_blocked_exit, lesson + played.after.lap())
+    return in_rotation(on_a_blocked_exit, lesson + played.after.lap())
   }
 
   if played.after.lap() == played.before.lap() { return none }
-  words = pick(on_a_new_lap, 3 * lesson + played.after.lap())
+  words = in_rotation(on_a_new_lap, 3 * lesson + played.after.lap())
   if words == on_passing_the_exit and scene.road.roundabouts.size > 1 { return on_eight_spaces }
   words
 }
 
-fn pick(remarks: [Text], number: Int) -> Text { remarks[number % remarks.size] }
+fn in_rotation(remarks: [Text], number: Int) -> Text { remarks[number % remarks.size] }
