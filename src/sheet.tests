@@ -1,3 +1,4 @@
+// Examples of the sheet. slips.tests checks every row against a slow model.
 import ./dialogue { answer }
 import ./fixtures { driven }
 import ./position { Manoeuvre }
