@@ -1,6 +1,8 @@
+import server/scenarios
 import ./dialogue { answer }
 import ./fixtures { best_signal, driven }
 import ./lessons { lessons }
+import ./main { expect_transcript }
 import ./position { Manoeuvre }
 
 // Returns the number of the first turn that's shown, which has to begin as yours did or would.
@@ -76,4 +78,18 @@ test "what show drove in the first two lessons can be typed on one line" {
   signals = answer(lesson, ["show"]).filter_map(line => line.strip_prefix("You signal "))
   expect answer(lesson, [signals.join(" ").replace(".", "")])
     .any(line => line.ends_with(`. You did."`))
+}
+
+test "show points out the car that a stall foils" with scenarios {
+  expect_transcript("stall-foils-a-car", "4", ["f f f a a", "show", "hint", "sheet"])
+}
+
+test "show points out the blocks that the second learner's own signal foils" with scenarios {
+  expect_transcript("second-learner", "8", ["f f f f a", "show 2", "why"])
+}
+
+test "show points out each of one driver's foiled blocks" with scenarios {
+  expect_transcript("foiled-three-ways", "3", [
+    "f", "show 1", "f", "give up", "sheet", "undo", "show 1",
+  ])
 }

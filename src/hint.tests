@@ -1,8 +1,10 @@
 // What the instructor hints, as it's printed. way_out.tests has how he chooses.
 import random
+import server/scenarios
 import ./dialogue { answer, hinted_signal, text_after }
 import ./fixtures { pick }
 import ./lessons { Lesson, lessons }
+import ./main { expect_transcript }
 import ./position { Manoeuvre }
 import ./session { Session, session_with }
 
@@ -103,4 +105,51 @@ test "a hint that's refused is named everywhere, if the rest are refused, slower
   var game = Session.new(lesson - 1)
   for signal in signals.words() { _ = game.respond(signal) }
   expect game.checked_hint().is_refused
+}
+
+test "the first hint of the game is one that goes through" with scenarios {
+  expect_transcript("first-hint", "1", ["hint", "a", "hint", "show 1"])
+}
+
+test "show follows hints that go through" with scenarios {
+  expect_transcript("four-refusals-spared", "2", ["f", "hint", "show", "hint"])
+}
+
+test "the sheet and the assessment correct you to the signal that's hinted" with scenarios {
+  expect_transcript("corrected-to-ahead", "2", ["f", "s", "sheet", "give up", "back", "hint"])
+}
+
+test "the hint, show and the assessment agree after a slow start" with scenarios {
+  expect_transcript("fast-for-exit", "3", ["a l", "hint", "show 1", "give up"])
+}
+
+test "a hint is the same again after an undo" with scenarios {
+  expect_transcript("hint-after-undo", "5", ["f", "hint", "f", "hint", "undo", "hint"])
+}
+
+test "a hint that's taken beside the second learner isn't marked" with scenarios {
+  expect_transcript("hint-beside-a-learner", "8", ["f f f f l", "hint", "a", "sheet"])
+}
+
+test "the hint is to wait, if going ahead would be refused" with scenarios {
+  expect_transcript("wait-or-be-refused", "7", ["a e w a f a e", "hint", "a", "hint", "show 2"])
+}
+
+test "a warned hint is refused, and isn't marked" with scenarios {
+  expect_transcript("warned-of-the-hearse", "6", ["f f", "hint", "f", "sheet"])
+}
+
+test "a warned hint is kept if the signal that goes through is slower" with scenarios {
+  expect_transcript("warned-hint-saves-turns", "6", ["a a f", "hint", "l", "sheet", "back", "hint"])
+}
+
+test "a warned hint is kept if the signal that goes through loses the lesson" with scenarios {
+  expect_transcript("warned-hint-saves-the-lesson", "6", [
+    "a a l s f", "hint", "a", "hint", "sheet", "give up",
+  ])
+}
+
+test "a warned hint is kept if the signal that goes through costs a lap" with scenarios {
+  set_time_limit(120s)
+  expect_transcript("warned-hint-saves-a-lap", "9", ["s a e w a a a", "a", "hint", "f", "sheet"])
 }

@@ -1,9 +1,11 @@
 import random
+import server/scenarios
 import ./dialogue { answer, text_after }
 import ./drive { Drive, Standing }
 import ./fixtures { after_signals, circle, inner, other, outer, pick, player, scattered }
 import ./highway_code { Refusal }
 import ./lessons { lessons }
+import ./main { expect_transcript }
 import ./referee { Referee, citation }
 import ./road { Place }
 import ./scene { Driver }
@@ -240,4 +242,12 @@ test "a driver is said to take its exit just when the referee sees it take its o
   }
 
   expect own_exits > 0 and roads_between > 0
+}
+
+test "a road between roundabouts isn't called a driver's exit in play" with scenarios {
+  expect_transcript("road-between", "5", ["a a a a a", "undo", "show 2"])
+}
+
+test "a road between roundabouts isn't called a driver's exit in show" with scenarios {
+  expect_transcript("roads-shown", "7", ["show"])
 }

@@ -1,5 +1,7 @@
 // The commands: giving signals, changing lessons, and taking turns back.
+import server/scenarios
 import ./dialogue { answer }
+import ./main { expect_transcript }
 import ./search { Search }
 
 // For tests that need a drive of their own making. `index` counts from 0.
@@ -102,4 +104,30 @@ test "whatever is typed, the answer fits the terminal and ends with a question" 
     expect lines.all(row => row.size < 80 and not row.contains("not a recognised"))
     expect lines[lines.size - 1].contains("? (")
   }
+}
+
+test "signals that can't be given cost nothing, and one that's refused costs the turn"
+    with scenarios {
+  expect_transcript("signals-not-given", "", [
+    "undo", "why", "lane ahead", "A  Ahead e a", "reverse", "", "e", "s", "w", "u", "retry",
+  ])
+}
+
+test "a win ends the lesson, and can be undone" with scenarios {
+  expect_transcript("won-and-undone", "4", [
+    "f a a f f", "stall", "why", "lane exit a", "hint", "undo", "e", "next",
+  ])
+}
+
+test "giving up ends the lesson, until it's undone or retried" with scenarios {
+  expect_transcript("given-up", "1", [
+    "a a a", "give up", "a", "undo", "hint", "give up", "retry", "give up",
+  ])
+}
+
+test "sheet, back and show say when they have nothing to go over" with scenarios {
+  expect_transcript("nothing-to-go-over", "1", [
+    "sheet", "back", "back 1", "back 0", "show 0", "show all", "a", "back", "give up", "back 2",
+    "a", "show 1", "back 1",
+  ])
 }

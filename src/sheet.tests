@@ -1,6 +1,8 @@
 // Examples of the sheet. slips.tests checks every row against a slow model.
+import server/scenarios
 import ./dialogue { answer }
 import ./fixtures { driven }
+import ./main { expect_transcript }
 import ./position { Manoeuvre }
 
 fn sheet_after(lesson: Int, signals: [Manoeuvre]) -> List<Text> {
@@ -42,4 +44,25 @@ test "a lap is marked, even if it takes no longer" {
 test "the sheet leaves out what was taken back, and can be read after the lesson" {
   expect answer(1, ["a a e", "undo", "give up", "sheet"]).first_items(3)
     == [" 1. ahead.", " 2. ahead.", "Par is 7 turns."]
+}
+
+test "a refused exit is marked, and back takes it off the sheet" with scenarios {
+  expect_transcript("refused-exit", "1", ["a a e", "sheet", "show 1", "back", "sheet", "hint"])
+}
+
+test "a first turn that loses the lesson is marked, and back returns to it" with scenarios {
+  expect_transcript("lost-at-once", "7", ["f", "a", "sheet", "show 2", "give up", "back", "hint"])
+}
+
+test "a turn that costs only a lap is marked, and back returns to it" with scenarios {
+  expect_transcript("extra-lap", "5", [
+    "a a a a a a f", "f", "f", "f", "e", "a", "a", "f", "e", "sheet", "back 7", "hint",
+  ])
+}
+
+test "a drive that ran dry can be gone over, one mark at a time" with scenarios {
+  expect_transcript("out-of-fuel", "2", [
+    "a", "a", "a", "a", "a", "a", "a", "a", "a", "a", "a", "a", "a", "a", "a", "a", "a", "a", "a",
+    "a", "sheet", "show 1", "back", "back", "undo", "sheet",
+  ])
 }

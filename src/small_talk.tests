@@ -1,7 +1,9 @@
 import random
+import server/scenarios
 import ./drive { Drive }
 import ./fixtures { pick, scattered }
 import ./lessons { lessons }
+import ./main { expect_transcript }
 import ./position { Manoeuvre }
 import ./referee { Referee }
 import ./scene { you }
@@ -86,4 +88,32 @@ test "the fuel remark comes just as 4 units are left, even after an undo, and be
 // A turn burns one unit, so every drive that runs dry has a turn that leaves just this much.
 test "every lesson starts with enough fuel for it to run low" {
   expect lessons.all(lesson => lesson.fuel > low_fuel)
+}
+
+test "with one roundabout, a new lap may be called a missed exit" with scenarios {
+  set_time_limit(120s)
+  expect_transcript("exit-passed", "1", ["a", "a", "a", "a", "a", "a", "a", "a"])
+}
+
+test "with several roundabouts, a new lap isn't called a missed exit" with scenarios {
+  set_time_limit(120s)
+  expect_transcript("exit-not-reached", "9", ["a e a a a f", "f a e a f", "sheet"])
+}
+
+test "the fuel remark is made after a refused exit" with scenarios {
+  expect_transcript("low-fuel-refused", "4", [
+    "s", "f", "l", "a", "l", "l", "f", "l", "f", "f", "a", "f", "l", "e", "undo", "e", "a",
+  ])
+}
+
+test "the fuel remark is made after a stall" with scenarios {
+  expect_transcript("low-fuel-stalled", "2", [
+    "a", "a", "a", "a", "a", "a", "a", "a", "a", "a", "a", "f", "a", "a", "a", "s", "a",
+  ])
+}
+
+test "the fuel remark isn't made if you leave" with scenarios {
+  expect_transcript("low-fuel-left", "2", [
+    "a", "a", "a", "a", "a", "a", "a", "a", "a", "f", "a", "a", "a", "s", "a", "e",
+  ])
 }
