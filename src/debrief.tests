@@ -13,21 +13,21 @@ fn assessment(fuel: Size, signals: [Manoeuvre]) -> List<Text> {
   assess(edit attempt)
 }
 
-test "a perfect drive" {
+test "a perfect drive is told that it left when it could" {
   expect assessment(9, [:stall, :ahead, :exit]) == ["You could have left on lap 12. You did."]
 }
 
-test "giving up before any mistake" {
+test "giving up before any mistake isn't blamed" {
   expect assessment(9, [:stall])
     == ["You could have left on lap 12. You had so far done nothing wrong."]
 }
 
-test "leaving a lap late" {
+test "leaving a lap late is blamed on the first mistake" {
   expect assessment(9, [:ahead, :fast, :fast, :fast, :fast, :exit])
     == ["You could have left on lap 12.", "On turn 1 you signalled ahead. The signal was stall."]
 }
 
-test "leaving on the right lap, but late" {
+test "leaving on the right lap, but late, is told by how many turns" {
   var attempt = after_signals(Drive.new(circle([player(outer(0))]), 9), [:ahead, :ahead, :exit])
   expect assess(edit attempt) == [
     "You could have left on lap 1. You did, 1 turn late.",
@@ -35,7 +35,7 @@ test "leaving on the right lap, but late" {
   ]
 }
 
-test "one mistake loses" {
+test "a first mistake that loses the lesson is the only one that's named" {
   expect assessment(3, [:ahead, :exit, :ahead]) == [
     "You could have left on lap 12.",
     "On turn 1 you signalled ahead. The signal was stall.",
@@ -43,7 +43,7 @@ test "one mistake loses" {
   ]
 }
 
-test "a later chance is missed too" {
+test "a last chance that's thrown away is named after the first mistake" {
   expect assessment(6, [:ahead, :fast, :fast, :fast, :fast, :ahead]) == [
     "You could have left on lap 12.",
     "On turn 1 you signalled ahead. The signal was stall.",

@@ -13,22 +13,22 @@ fn start_of(take attempt: Drive, is_over: Bool) -> Int {
   first.number
 }
 
-test "it starts from where you are, even after a slip" {
+test "show starts from where you are, even after a slip" {
   expect start_of(driven(1, []), false) == 1
   expect start_of(driven(1, [:ahead, :ahead, :exit]), false) == 4
 }
 
-test "with no way out left, it starts from the first marked turn" {
+test "with no way out left, show starts from the first marked turn" {
   expect start_of(driven(2, List.filled(17, Manoeuvre.ahead)), false) == 5
 }
 
-test "after a lesson, it starts from the first marked turn, or else from turn 1" {
+test "after a lesson, show starts from the first marked turn, or else from turn 1" {
   expect start_of(driven(1, [:ahead, :ahead, :exit]), true) == 3
   expect start_of(driven(1, [:ahead, :ahead, :fast, :fast, :fast, :fast, :exit]), true) == 1
   expect start_of(driven(1, []), true) == 1
 }
 
-test "it's the drive that you'd have by following the hints" {
+test "show is the drive that you'd have by following the hints" {
   set_time_limit(120s)
   var attempt = lessons[each(0..lessons.size)].begin()
   shown = demonstrate(edit attempt, false, none)
@@ -40,7 +40,7 @@ test "it's the drive that you'd have by following the hints" {
   expect attempt.is_won() and attempt.now().lap() == shown.lap
 }
 
-test "a limit cuts the turns short, but not the lap" {
+test "a limit on show cuts the turns short, but not the lap" {
   var attempt = driven(1, [])
   whole = demonstrate(edit attempt, false, none)
   limit = each(1, 6, 7, 8)

@@ -89,13 +89,13 @@ fn checked_blocks(edit attempt: Drive) -> List<Block> {
   checked
 }
 
-test "in each lesson, the blocks that are listed are the ones that the referee finds" {
+test "in each lesson, the foiled blocks are the ones that the referee finds" {
   set_time_limit(120s)
   var attempt = lessons[each(0..lessons.size)].begin()
   _ = checked_blocks(edit attempt)
 }
 
-test "so they are in scattered traffic" {
+test "in scattered traffic, the foiled blocks are the ones that the referee finds" {
   set_time_limit(120s)
   var rng = random.new(1), reasons = List<Refusal>()
   for round in 0..600 {

@@ -30,7 +30,7 @@ fn signal_from(start: Place, signal: Manoeuvre, stalls: u8 = 1) -> Refusal? {
 
 const west_entrance: Place = :entrance(0, :west)
 
-test "signals that the road or the battery rules out" {
+test "a signal can't be given if the road or the battery rules it out" {
   expect signal_from(outer(1), :exit) == :no_exit_here
   expect signal_from(inner(2), :exit) == :no_exit_here
   expect signal_from(outer(0), :exit) == :wrong_exit

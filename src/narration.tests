@@ -27,7 +27,7 @@ test "a blocked exit is explained" {
   ]
 }
 
-test "when you can't go ahead instead, that's explained too" {
+test "when you're refused and can't go ahead instead, both are explained" {
   drivers = [player(inner(5)), other(:hearse, outer(5))]
   (scene, played) = last_turn(drivers, [:lane])
   expect tell(scene, played) == [

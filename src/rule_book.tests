@@ -14,7 +14,7 @@ test "an explanation names the other vehicle and the rule" {
   expect explained(you, :battery_flat) == "the battery has no restart left in it (rule 10)"
 }
 
-test "every other reason has its own words too" {
+test "each reason is explained in its own words, with its rule's number" {
   expect explained(you, :no_other_lane) == "this roundabout has only one lane (rule 1)"
   expect explained(you, :no_exit_here) == "exits leave only from a # space (rule 1)"
   expect explained(you, :not_on_roundabout) == "that can only be done on a roundabout (rule 1)"

@@ -20,7 +20,7 @@ fn plain_turns(scene: Scene, position: Position, fuel: Int) -> Int {
 
 type Step = Int where 0 <= it < 8
 
-test "it agrees with plain minimax, for you and for the traffic" (
+test "the search agrees with plain minimax, for you and for the traffic" (
   step: Step,
   kind: Kind,
   theirs: Step,

@@ -10,7 +10,7 @@ fn sheet_after(lesson: Int, signals: [Manoeuvre]) -> List<Text> {
   write(edit attempt)
 }
 
-test "with no turns, there isn't even a par" {
+test "a sheet with no turns doesn't even give par" {
   expect sheet_after(1, []) == ["Nobody has moved yet."]
 }
 

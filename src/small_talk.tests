@@ -86,7 +86,7 @@ test "the fuel remark comes just as 4 units are left, even after an undo, and be
 }
 
 // A turn burns one unit, so every drive that runs dry has a turn that leaves just this much.
-test "every lesson starts with enough fuel for it to run low" {
+test "every lesson starts with more fuel than the fuel remark is made at" {
   expect lessons.all(lesson => lesson.fuel > low_fuel)
 }
 

@@ -152,7 +152,7 @@ test "in each lesson, the referee agrees on each verdict, reason and outcome" (s
 }
 
 // Vehicles seldom meet on the larger lessons' roads, so this fills them up.
-test "the referee agrees in heavy traffic too" (seed: u64) {
+test "in heavy traffic, the referee agrees on each verdict, reason and outcome" (seed: u64) {
   roundabouts = lessons[each(0, 2, 4, 8)].roundabouts
   var rng = random.new(seed)
   var game = Game.new(scattered(edit rng, roundabouts, 3 + 3 * roundabouts.size), seed)

@@ -27,7 +27,7 @@ test "a signal that goes through isn't worth a turn" {
     and slower.fuel_left < way.finish.fuel_left
 }
 
-test "nor is it worth a lap" {
+test "a signal that goes through isn't worth a lap" {
   set_time_limit(120s)
   var attempt = driven(9, [:stall, :ahead, :exit, :wait, :ahead, :ahead, :ahead, :ahead])
   expect attempt.way().signal == :ahead
