@@ -23,7 +23,8 @@ pub fn assess(edit attempt: Drive) -> List<Text> {
 
   best = first.instead.finish
   if attempt.is_won() and end.lap() <= best.lap {
-    delay = (best.fuel_left - end.fuel).with_noun("turn", "turns")
+    par = first.turn - 1 + best.turns
+    delay = (attempt.turns.size - par).with_noun("turn", "turns")
     return ["You could have left on lap {end.lap()}. You did, {delay} late.", correction(first)]
   }
 

@@ -50,7 +50,7 @@ fn follow_hint(edit search: Search, from: Standing, number: Int) -> (Step, Way) 
 
   way = best_way(edit search, from) else panic("it starts with a sure way out")
   played = play_turn(edit search, from, way.signal) catch _ { panic("a hint is legal") }
-  foiled = foiled_blocks(edit search, played, from.fuel - way.finish.fuel_left)
+  foiled = foiled_blocks(edit search, played, way.finish.turns)
   (Step { number, played, foiled }, way)
 }
 

@@ -187,12 +187,11 @@ fn Session.resume(edit self, edit output: Page) {
 }
 
 fn Session.hint(edit self, edit output: Page) {
-  now = @attempt.now()
-  way = best_way(edit @attempt.search, now) else return output.say(
+  way = best_way(edit @attempt.search, @attempt.now()) else return output.say(
     `"There is no way out from here, on this fuel." Try 'undo' or 'give up'.`
   )
 
-  turns = (now.fuel - way.finish.fuel_left).with_noun("turn", "turns")
+  turns = way.finish.turns.with_noun("turn", "turns")
   warning = if way.is_refused { " Expect it to be refused." } else { "" }
   output.say("\"I would signal {way.signal.name}.{warning} We could be out in {turns}.\"")
 }

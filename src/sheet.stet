@@ -14,7 +14,7 @@ fn fill_in(edit attempt: Drive) -> Sheet {
   claim if attempt.ends_in_a_win() { result.par + turns_lost(result.marks) == attempt.turns.size }
 
   best = best_finish(edit attempt.search, attempt.start) else panic("every lesson can be won")
-  Sheet { marks: slips(edit attempt), par: attempt.start.fuel - best.fuel_left }
+  Sheet { marks: slips(edit attempt), par: best.turns }
 }
 
 pub fn write(edit attempt: Drive) -> List<Text> {

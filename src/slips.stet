@@ -106,14 +106,15 @@ proof fn prospects_never_improve(attempt: Drive, earlier: Int, later: Int) {
 // Compares how the best way ended before a turn with how it ends afterwards, if there still is one.
 fn cost_of(before: Finish, afterwards: Finish?) -> Cost? {
   after = afterwards else return :lesson
-  if after.fuel_left < before.fuel_left { return :turns(before.fuel_left - after.fuel_left) }
+  lost = 1 + after.turns - before.turns  // The 1 is the turn itself.
+  if lost > 0 { return :turns(lost) }
   if after.lap > before.lap { :laps(after.lap - before.lap) } else { none }
 }
 
 test cost_of {
-  Finish { lap: 2, fuel_left: 5 }, Finish { lap: 2, fuel_left: 5 } => none
-  Finish { lap: 2, fuel_left: 5 }, none                            => :lesson
-  Finish { lap: 2, fuel_left: 5 }, Finish { lap: 4, fuel_left: 5 } => :laps(2)
-  Finish { lap: 2, fuel_left: 5 }, Finish { lap: 3, fuel_left: 2 } => :turns(3)
-  Finish { lap: 2, fuel_left: 5 }, Finish { lap: 1, fuel_left: 4 } => :turns(1)
+  Finish { turns: 5, lap: 2 }, Finish { turns: 4, lap: 2 } => none
+  Finish { turns: 5, lap: 2 }, none                        => :lesson
+  Finish { turns: 5, lap: 2 }, Finish { turns: 4, lap: 4 } => :laps(2)
+  Finish { turns: 5, lap: 2 }, Finish { turns: 7, lap: 3 } => :turns(3)
+  Finish { turns: 5, lap: 2 }, Finish { turns: 5, lap: 1 } => :turns(1)
 }

@@ -9,21 +9,18 @@ import ./perfect_play { fewest_turns, is_sure, is_sure_from, more_turns_are_as_g
 import ./position { Manoeuvre }
 import ./real_reply { goes_through }
 import ./scene { Scene, you }
-import ./search { Search }
+import ./search { Advice, Search }
 import ./turn { has_left }
 
-pub data Finish { lap: Int, fuel_left: Int }
+// How many turns it takes to leave, and the lap on which you do.
+pub data Finish { turns: Int, lap: Int }
 
 // `signal` is the first, and `is_refused` says that the traffic's reply to it will get it refused.
 pub data Way { signal: Manoeuvre, is_refused: Bool, finish: Finish }
 
-// A signal that begins a quickest way, and the earliest lap that it leads to.
-data Choice { signal: Manoeuvre, is_refused: Bool, lap: Int }
-
-// Tests that the quickest sure way out leaves this much fuel, or with none that there's no way.
+// Tests that the quickest sure way out takes this many turns, or with none that there's no way.
 pub spec fn is_quickest(scene: Scene, from: Standing, finish: Finish?) -> Bool {
-  turns = fewest_turns(scene, from.position, from.fuel) else return finish is none
-  finish is some(end) and end.fuel_left == from.fuel - turns
+  finish?.turns == fewest_turns(scene, from.position, from.fuel)
 }
 
 spec fn are_quickest(scene: Scene, from: Standing, signals: [Manoeuvre]) -> Bool {
@@ -36,15 +33,16 @@ spec fn is_earliest(scene: Scene, from: Standing, earliest: Int) -> Bool {
   every lap: Int { can_be_out_by(scene, from, lap) == (earliest <= lap) }
 }
 
-spec fn Choice.is_true(self, scene: Scene, from: Standing) -> Bool {
-  @is_refused == not goes_through(scene, from.position, from.fuel, @signal)
-    and every lap: Int { leads_out_by(scene, from, @signal, lap) == (@lap <= lap) }
+spec fn Way.is_true(self, scene: Scene, from: Standing) -> Bool {
+  @is_refused == not goes_through(scene, from.position, from.fuel, @signal) and every lap: Int {
+    leads_out_by(scene, from, @signal, lap) == (@finish.lap <= lap)
+  }
 }
 
-spec fn Choice.is_best(self, scene: Scene, from: Standing) -> Bool {
+spec fn Way.is_best(self, scene: Scene, from: Standing) -> Bool {
   @is_true(scene, from)
-    and is_due_hint(scene, from, @signal, @lap)
-    and (is_sure(scene, from.position, 0) or is_earliest(scene, from, @lap))
+    and is_due_hint(scene, from, @signal, @finish.lap)
+    and (is_sure(scene, from.position, 0) or is_earliest(scene, from, @finish.lap))
 }
 
 spec fn are_earliest(scene: Scene, laps: Map<Standing, Int>) -> Bool {
@@ -55,17 +53,17 @@ spec fn are_earliest(scene: Scene, laps: Map<Standing, Int>) -> Bool {
 pub fn best_way(edit search: Search, from: Standing) -> Way? {
   claim search.scene == old search.scene
 
-  // Its signal is sure to get you out with the fuel that it says.
+  // Its signal is sure to get you out in the turns that it says.
   claim if result is some(way) {
-    0 <= way.finish.fuel_left < from.fuel
+    1 <= way.finish.turns <= from.fuel
       and from.position.with_signal(search.scene, you, way.signal) is some(signalled)
-      and is_sure_from(search.scene, signalled, you + 1, from.fuel - way.finish.fuel_left)
+      and is_sure_from(search.scene, signalled, you + 1, way.finish.turns)
   }
 
   // There's no quicker way, and with none there's no way at all.
   claim every turns in 1..=from.fuel {
     if is_sure(search.scene, from.position, turns) {
-      result is some(way) and from.fuel - way.finish.fuel_left <= turns
+      result is some(way) and way.finish.turns <= turns
     }
   }
 
@@ -83,7 +81,6 @@ pub fn best_way(edit search: Search, from: Standing) -> Way? {
 
   advice = try search.advice(from.position, from.fuel)
   var laps = Map<Standing, Int>()
-  choice = best_of(edit search, edit laps, from, advice.signals)
 
   // The advice is a sure way, so the quickest is no longer than that.
   prove is_sure(search.scene, from.position, advice.turns)
@@ -93,51 +90,52 @@ pub fn best_way(edit search: Search, from: Standing) -> Way? {
     advice.turns,
     (fewest_turns(search.scene, from.position, from.fuel) else 0) - 1,
   )
-  Way {
-    signal: choice.signal,
-    is_refused: choice.is_refused,
-    finish: Finish { lap: choice.lap, fuel_left: from.fuel - advice.turns },
-  }
+  preferred_way(edit search, edit laps, from, advice)
 }
 
 // Returns how the best way ends, or how you left if you have.
 pub fn best_finish(edit search: Search, from: Standing) -> Finish? {
   claim search.scene == old search.scene and is_quickest(search.scene, from, result)
 
-  if has_left(search.scene, from.position) {
-    return Finish { lap: from.lap(), fuel_left: from.fuel }
-  }
+  if has_left(search.scene, from.position) { return Finish { turns: 0, lap: from.lap() } }
 
   best_way(edit search, from)?.finish
 }
 
-// Of the signals that begin a quickest way, takes those that lead to the earliest lap, and returns
-// the first that goes through, or else the first. The lap has to come before that, or the sheet
-// would blame the hint. `laps` has the earliest for each standing that has been tried.
-fn best_of(
+// Of the quickest ways, takes those that end on the earliest lap, and returns the first whose
+// signal goes through, or else the first. The lap has to come before that, or the sheet would blame
+// the hint. `laps` has the earliest for each standing that has been tried.
+fn preferred_way(
   edit search: Search,
   edit laps: Map<Standing, Int>,
   from: Standing,
-  signals: [Manoeuvre],
-) -> Choice {
-  proved require are_earliest(search.scene, laps) and are_quickest(search.scene, from, signals)
+  quickest: Advice,
+) -> Way {
+  proved require are_earliest(search.scene, laps)
+    and are_quickest(search.scene, from, quickest.signals)
   claim search.scene == old search.scene and are_earliest(search.scene, laps)
-  claim signals.has(result.signal) and result.is_best(search.scene, from)
+  claim quickest.signals.has(result.signal) and result.finish.turns == quickest.turns
+  claim result.is_best(search.scene, from)
 
-  var choices = List<Choice>()
-  for tried, signal in signals {
-    invariant choices.size == tried and every index, choice in choices {
-      choice.signal == signals[index] and choice.is_true(search.scene, from)
+  var ways = List<Way>()
+  for tried, signal in quickest.signals {
+    invariant ways.size == tried and every index, way in ways {
+      way.signal == quickest.signals[index]
+        and way.finish.turns == quickest.turns
+        and way.is_true(search.scene, from)
     }
 
     played = play_turn(edit search, from, signal) catch _ { panic("advice is legal") }
-    lap = earliest_lap(edit search, edit laps, played.after)
-    choices.push(Choice { signal, is_refused: played.is_refused(), lap })
+    finish = Finish {
+      turns: quickest.turns,
+      lap: earliest_lap(edit search, edit laps, played.after),
+    }
+
+    ways.push(Way { signal, is_refused: played.is_refused(), finish })
   }
 
-  proof least_is_best(search.scene, from, signals, choices)
-  choices.min_by(choice => (choice.lap, choice.is_refused))
-    else panic("a way out begins with a signal")
+  proof least_is_best(search.scene, from, quickest.signals, ways)
+  ways.min_by(way => (way.finish.lap, way.is_refused)) else panic("a way out begins with a signal")
 }
 
 fn earliest_lap(edit search: Search, edit laps: Map<Standing, Int>, from: Standing) -> Int {
@@ -148,18 +146,16 @@ fn earliest_lap(edit search: Search, edit laps: Map<Standing, Int>, from: Standi
   if has_left(search.scene, from.position) { return from.lap() }
   if laps.get(from) is some(lap) { return lap }
   advice = search.advice(from.position, from.fuel) else panic("a sure way stays sure")
-  lap = best_of(edit search, edit laps, from, advice.signals).lap
+  lap = preferred_way(edit search, edit laps, from, advice).finish.lap
   laps[from] = lap
   lap
 }
 
-proof fn least_is_best(scene: Scene, from: Standing, signals: [Manoeuvre], choices: [Choice]) {
-  require are_quickest(scene, from, signals) and choices.size == signals.size
-  require every index, choice in choices {
-    choice.signal == signals[index] and choice.is_true(scene, from)
-  }
+proof fn least_is_best(scene: Scene, from: Standing, signals: [Manoeuvre], ways: [Way]) {
+  require are_quickest(scene, from, signals) and ways.size == signals.size
+  require every index, way in ways { way.signal == signals[index] and way.is_true(scene, from) }
 
-  claim if choices.min_by(choice => (choice.lap, choice.is_refused)) is some(least) {
+  claim if ways.min_by(way => (way.finish.lap, way.is_refused)) is some(least) {
     least.is_best(scene, from)
   }
 }
