@@ -35,12 +35,6 @@ spec fn habit(signal: Manoeuvre) -> Int {
   }
 }
 
-pub spec fn are_in_order(signals: [Manoeuvre]) -> Bool {
-  every later, signal in signals {
-    every earlier in 0..later { habit(signals[earlier]) < habit(signal) }
-  }
-}
-
 // Tests that the signal is sure to get you out on this fuel, and that no way is quicker.
 pub spec fn begins_quickest_way(scene: Scene, from: Standing, signal: Manoeuvre) -> Bool {
   after_signal(scene, from.position, you, signal) is some(signalled)

@@ -1,5 +1,4 @@
 // Perfect play for both sides, by searching as many turns ahead as there's fuel for.
-import ./due_hint { are_in_order }
 import ./perfect_play {
   are_turns_on_empty_road, is_sure, is_sure_from, more_turns_are_as_good,
   more_turns_are_as_good_from, traffic_is_no_help,
@@ -9,7 +8,7 @@ import ./real_reply { after_holding, after_reply, first_that_holds, longest_dela
 import ./scene { Scene, you }
 import ./turn { Move, follow_in_order, has_left, has_signalled, legal_moves, your_move }
 
-// The likeliest signals come first, which shortens the search and settles ties.
+// The likeliest signals come first, which shortens the search. No answer depends on it.
 const signal_order: List<Manoeuvre> = [:exit, :fast, :ahead, :lane, :wait, :stall]
 
 // What's known so far about the number of turns that you need from a position.
@@ -47,9 +46,7 @@ pub fn Search.advice(edit self, position: Position, fuel: Int) -> Advice? {
     }
   }
 
-  claim if result is some(best) {
-    are_in_order(best.signals) and is_sure(@scene, position, best.turns)
-  }
+  claim if result is some(best) { is_sure(@scene, position, best.turns) }
 
   // There's no quicker way, and with no advice there's no way at all.
   claim every turns in 1..=fuel {

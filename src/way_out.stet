@@ -4,7 +4,7 @@
 // round once more takes as long as queueing, and then it's the one with the earlier lap. If
 // that leaves a choice of signals, he prefers one that the traffic won't get refused.
 import ./drive { Standing, play_turn }
-import ./due_hint { are_in_order, begins_quickest_way, can_be_out_by, is_due_hint, leads_out_by }
+import ./due_hint { begins_quickest_way, can_be_out_by, is_due_hint, leads_out_by }
 import ./perfect_play { fewest_turns, is_sure, is_sure_from, more_turns_are_as_good }
 import ./position { Manoeuvre }
 import ./real_reply { goes_through }
@@ -18,13 +18,27 @@ pub data Finish { turns: Int, lap: Int }
 // `signal` is the first, and `is_refused` says that the traffic's reply to it will get it refused.
 pub data Way { signal: Manoeuvre, is_refused: Bool, finish: Finish }
 
+// Of signals that are otherwise as good, the instructor names the one with the lowest rank.
+table rank(signal: Manoeuvre) -> Int {
+  :exit  => 1
+  :fast  => 2
+  :ahead => 3
+  :lane  => 4
+  :wait  => 5
+  :stall => 6
+}
+
+// Orders ways that are equally quick, with the best first. The lap has to come before going
+// through, or the sheet would blame the hint.
+fn preference(way: Way) -> (Int, Bool, Int) { (way.finish.lap, way.is_refused, rank(way.signal)) }
+
 // Tests that the quickest sure way out takes this many turns, or with none that there's no way.
 pub spec fn is_quickest(scene: Scene, from: Standing, finish: Finish?) -> Bool {
   finish?.turns == fewest_turns(scene, from.position, from.fuel)
 }
 
 spec fn are_quickest(scene: Scene, from: Standing, signals: [Manoeuvre]) -> Bool {
-  are_in_order(signals) and every signal: Manoeuvre {
+  every signal: Manoeuvre {
     signals.has(signal) == begins_quickest_way(scene, from, signal)
   }
 }
@@ -102,9 +116,8 @@ pub fn best_finish(edit search: Search, from: Standing) -> Finish? {
   best_way(edit search, from)?.finish
 }
 
-// Of the quickest ways, takes those that end on the earliest lap, and returns the first whose
-// signal goes through, or else the first. The lap has to come before that, or the sheet would blame
-// the hint. `laps` has the earliest for each standing that has been tried.
+// Follows each of the quickest signals to its earliest lap, and returns the way that comes first by
+// `preference`. `laps` has the earliest for each standing that has been tried.
 fn preferred_way(
   edit search: Search,
   edit laps: Map<Standing, Int>,
@@ -135,7 +148,7 @@ fn preferred_way(
   }
 
   proof least_is_best(search.scene, from, quickest.signals, ways)
-  ways.min_by(way => (way.finish.lap, way.is_refused)) else panic("a way out begins with a signal")
+  ways.min_by(way => preference(way)) else panic("a way out begins with a signal")
 }
 
 fn earliest_lap(edit search: Search, edit laps: Map<Standing, Int>, from: Standing) -> Int {
@@ -155,7 +168,5 @@ proof fn least_is_best(scene: Scene, from: Standing, signals: [Manoeuvre], ways:
   require are_quickest(scene, from, signals) and ways.size == signals.size
   require every index, way in ways { way.signal == signals[index] and way.is_true(scene, from) }
 
-  claim if ways.min_by(way => (way.finish.lap, way.is_refused)) is some(least) {
-    least.is_best(scene, from)
-  }
+  claim if ways.min_by(way => preference(way)) is some(least) { least.is_best(scene, from) }
 }
