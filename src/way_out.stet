@@ -1,4 +1,5 @@
-// The way out that the instructor has in mind, for his hints and his assessment alike.
+// The way out that the instructor has in mind. The hint, `show`, the sheet and the assessment all
+// get it from here, which is why they agree.
 //
 // It's the quickest sure way. Two can be equally quick and end on different laps, as when going
 // round once more takes as long as queueing, and then it's the one with the earlier lap. If
@@ -32,11 +33,6 @@ table rank(signal: Manoeuvre) -> Int {
 // through, or the sheet would blame the hint.
 fn preference(way: Way) -> (Int, Bool, Int) { (way.finish.lap, way.is_refused, rank(way.signal)) }
 
-// Tests that the quickest sure way out takes this many turns, or with none that there's no way.
-pub spec fn is_quickest(scene: Scene, from: Standing, finish: Finish?) -> Bool {
-  finish?.turns == fewest_turns(scene, from.position, from.fuel)
-}
-
 spec fn are_quickest(scene: Scene, from: Standing, signals: [Manoeuvre]) -> Bool {
   every signal: Manoeuvre {
     signals.has(signal) == begins_quickest_way(scene, from, signal)
@@ -65,27 +61,19 @@ spec fn are_earliest(scene: Scene, laps: Map<Standing, Int>) -> Bool {
 
 // Returns none if the traffic can keep you there until the fuel runs out.
 pub fn best_way(edit search: Search, from: Standing) -> Way? {
+  require not has_left(search.scene, from.position)
   claim search.scene == old search.scene
 
-  // Its signal is sure to get you out in the turns that it says.
+  // It takes the fewest turns, and is none just when there's no sure way.
+  claim result?.finish.turns == fewest_turns(search.scene, from.position, from.fuel)
+
+  // Its signal is sure to get you out in those turns.
   claim if result is some(way) {
-    1 <= way.finish.turns <= from.fuel
-      and from.position.with_signal(search.scene, you, way.signal) is some(signalled)
+    from.position.with_signal(search.scene, you, way.signal) is some(signalled)
       and is_sure_from(search.scene, signalled, you + 1, way.finish.turns)
   }
 
-  // There's no quicker way, and with none there's no way at all.
-  claim every turns in 1..=from.fuel {
-    if is_sure(search.scene, from.position, turns) {
-      result is some(way) and way.finish.turns <= turns
-    }
-  }
-
-  // So its length is exactly the fewest turns, unless you have already left.
-  claim if not is_sure(search.scene, from.position, 0) {
-    is_quickest(search.scene, from, result?.finish)
-  }
-
+  // Of the signals that do, it's the one that the instructor should name.
   claim if result is some(way) { is_due_hint(search.scene, from, way.signal, way.finish.lap) }
 
   // It expects a refusal just when there would be one.
@@ -109,7 +97,8 @@ pub fn best_way(edit search: Search, from: Standing) -> Way? {
 
 // Returns how the best way ends, or how you left if you have.
 pub fn best_finish(edit search: Search, from: Standing) -> Finish? {
-  claim search.scene == old search.scene and is_quickest(search.scene, from, result)
+  claim search.scene == old search.scene
+  claim result?.turns == fewest_turns(search.scene, from.position, from.fuel)
 
   if has_left(search.scene, from.position) { return Finish { turns: 0, lap: from.lap() } }
 
