@@ -11,7 +11,7 @@ fn correction(slip: Slip) -> Text {
 // Returns the instructor's remarks, of which the first names the lap.
 pub fn assess(edit attempt: Drive) -> List<Text> {
   proved require attempt.was_opposed_perfectly()
-  claim attempt.search.scene == old attempt.search.scene
+  claim attempt.scene() == old attempt.scene()
 
   found = slips(edit attempt)
   end = attempt.now()

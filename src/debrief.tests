@@ -106,7 +106,7 @@ fn counted_lap(attempt: Drive) -> Int {
 }
 
 fn step_of(attempt: Drive, standing: Standing) -> Int? {
-  place = attempt.search.scene.road.spaces[try standing.position.vehicles[you].at].place
+  place = attempt.scene().road.spaces[try standing.position.vehicles[you].at].place
   if place is :outer(_, step) | :inner(_, step) { step } else { none }
 }
 

@@ -29,8 +29,8 @@ pub data Demonstration { steps: List<Step>, lap: Int }
 // Shows at most `limit` turns, if there is one.
 pub fn demonstrate(edit attempt: Drive, is_over: Bool, limit: Int?) -> Demonstration {
   proved require attempt.was_opposed_perfectly()
-  claim attempt.search.scene == old attempt.search.scene
-  claim every step in result.steps { step.is_true(attempt.search.scene) }
+  claim attempt.scene() == old attempt.scene()
+  claim every step in result.steps { step.is_true(attempt.scene()) }
 
   first = first_turn(edit attempt, is_over)
   var standing = attempt.turns.get(first - 1)?.before else attempt.now(), steps = List<Step>()
@@ -38,7 +38,7 @@ pub fn demonstrate(edit attempt: Drive, is_over: Bool, limit: Int?) -> Demonstra
     (step, way) = follow_hint(edit attempt.search, standing, first + steps.size)
     standing = step.played.after
     steps.push(step)
-    if steps.size == limit or has_left(attempt.search.scene, standing.position) {
+    if steps.size == limit or has_left(attempt.scene(), standing.position) {
       return Demonstration { steps, lap: way.finish.lap }
     }
   }
@@ -57,7 +57,7 @@ fn follow_hint(edit search: Search, from: Standing, number: Int) -> (Step, Way) 
 // It starts from where you are if it can, and otherwise from where you first went wrong.
 fn first_turn(edit attempt: Drive, is_over: Bool) -> Int {
   proved require attempt.was_opposed_perfectly()
-  claim attempt.search.scene == old attempt.search.scene
+  claim attempt.scene() == old attempt.scene()
 
   now = attempt.now()
   if not is_over and attempt.search.advice(now.position, now.fuel) is not none {

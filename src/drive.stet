@@ -152,6 +152,8 @@ pub fn Drive.new(scene: Scene, fuel: Size, first_lap: Int = 1) -> Drive {
   Drive { search: Search.new(scene), start, turns: [] }
 }
 
+pub fn Drive.scene(self) -> read Scene { @search.scene }
+
 pub fn Drive.now(self) -> Standing { @turns.last()?.after else @start }
 
 // Returns how things stood once this many turns had been driven.
@@ -161,33 +163,32 @@ pub spec fn Drive.after_turn(self, turn: Int) -> Standing {
 
 // This can't be a claim on the type, since other modules edit `search`. A Session claims it.
 pub spec fn Drive.was_opposed_perfectly(self) -> Bool {
-  every played in @turns { played.concedes_nothing(@search.scene) }
+  every played in @turns { played.concedes_nothing(@scene()) }
 }
 
-pub fn Drive.is_over(self) -> Bool { @now().is_over(@search.scene) }
+pub fn Drive.is_over(self) -> Bool { @now().is_over(@scene()) }
 
 pub spec fn Drive.ends_in_a_win(self) -> Bool {
-  is_sure(@search.scene, @after_turn(@turns.size).position, 0)
+  is_sure(@scene(), @after_turn(@turns.size).position, 0)
 }
 
 pub fn Drive.is_won(self) -> Bool {
   claim result == @ends_in_a_win()
 
-  has_left(@search.scene, @now().position)
+  has_left(@scene(), @now().position)
 }
 
 // A signal that's refused costs nothing.
 pub fn Drive.signal(edit self, signal: Manoeuvre) -> Turn {
   require not @is_over()
   claim @turns == if succeeds { old @turns + [result] } else { old @turns }
-  claim fails == ((old self).now().position.with_signal(@search.scene, you, signal) is none)
-  claim if succeeds { result.signal == signal and result.is_lawful(@search.scene) }
-  claim @search.scene == old @search.scene
-  claim if succeeds { result.concedes_nothing(@search.scene) }
+  claim fails == ((old self).now().position.with_signal(@scene(), you, signal) is none)
+  claim if succeeds { result.signal == signal and result.is_lawful(@scene()) }
+  claim @scene() == old @scene()
+  claim if succeeds { result.concedes_nothing(@scene()) }
   claim if succeeds {
     was = (old self).now()
-    (result.yours.manoeuvre == signal)
-      == goes_through(@search.scene, was.position, was.fuel, signal)
+    (result.yours.manoeuvre == signal) == goes_through(@scene(), was.position, was.fuel, signal)
   }
 
   played = play_turn(edit @search, @now(), signal)

@@ -52,7 +52,7 @@ const horizon = 4
 
 // Follows the whole demonstration, and returns the blocks in the turns that it checked.
 fn checked_blocks(edit attempt: Drive) -> List<Block> {
-  scene = attempt.search.scene
+  scene = attempt.scene()
   var judge = Referee.new(scene.road.roundabouts, scene.drivers), checked = List<Block>()
   steps = demonstrate(edit attempt, false, none).steps
   for index, step in steps {

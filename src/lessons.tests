@@ -16,7 +16,7 @@ test "every lesson can be won on its fuel, whatever the traffic does" {
   set_time_limit(120s)
   index = each(0..lessons.size)
   attempt = lessons[index].begin()
-  scene = attempt.search.scene
+  scene = attempt.scene()
   var search = Search.new(scene), still_there = Set.of([attempt.start.position]), turns = 0
   while not still_there.is_empty() {
     var next = Set<Position>()
@@ -39,7 +39,7 @@ test "every lesson can be won on its fuel, whatever the traffic does" {
 
 // Gives the signal that would get nearest to the exit if the road were empty.
 fn obvious_signal(attempt: Drive) -> Manoeuvre {
-  scene = attempt.search.scene
+  scene = attempt.scene()
   position = attempt.now().position
   signals = [Manoeuvre.exit, :lane, :ahead].filter(
     signal => position.with_signal(scene, you, signal) is not none
@@ -69,7 +69,7 @@ test "in lesson 4, a stall pins the bus where it shuts an entrance" {
 
 test "each board fits the terminal, and each vehicle has its own letter" {
   attempt = lessons[each(0..lessons.size)].begin()
-  scene = attempt.search.scene
+  scene = attempt.scene()
   expect board.draw(scene, attempt.start.position).all(line => line.size < 80)
   letters = List.filled_by(scene.drivers.size, who => board.symbol(scene, who))
   expect Set.of(letters).size == letters.size and not letters.has('O') and not letters.has('V')
@@ -80,6 +80,6 @@ test "the second learner's opening signal is legal" {
   attempt = lessons[each(0..lessons.size)].begin()
   for who, vehicle in attempt.start.position.vehicles {
     signal = vehicle.signal else continue
-    expect highway_code.signal_refusal(attempt.search.scene, who, vehicle, signal) is none
+    expect highway_code.signal_refusal(attempt.scene(), who, vehicle, signal) is none
   }
 }

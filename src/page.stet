@@ -6,7 +6,7 @@ const width = 79
 pub data Page { lines: List<Text> = [] }
 
 // Adds lines as they are.
-pub fn Page.show(edit self, lines: [Text]) { @lines.extend(lines) }
+pub fn Page.add_lines(edit self, lines: [Text]) { @lines.extend(lines) }
 
 pub fn Page.gap(edit self) { @lines.push("") }
 

@@ -61,15 +61,15 @@ spec fn Session.is_same_game_as(self, other: Session) -> Bool {
   @index == other.index
     and @has_given_up == other.has_given_up
     and @has_quit == other.has_quit
-    and @attempt.search.scene == other.attempt.search.scene
+    and @attempt.scene() == other.attempt.scene()
     and @attempt.start == other.attempt.start
     and @attempt.turns == other.attempt.turns
 }
 
 pub fn Session.greet(self) -> Page {
   var output = Page {}
-  output.show(["TAKE THE NEXT EXIT", ""])
-  output.show(help.first_items(2))
+  output.add_lines(["TAKE THE NEXT EXIT", ""])
+  output.add_lines(help.first_items(2))
   output.say("Type 'help' for the signals, and 'rules' for the rules.")
   @brief(edit output)
   @prompt(edit output)
@@ -116,16 +116,16 @@ fn Session.obey(edit self, order: Command, edit output: Page) {
     }
     :hint => @hint(edit output)
     :why => match @attempt.turns.last() {
-      some(played) => output.show(narration.verdicts(@attempt.search.scene, played))
+      some(played) => output.add_lines(narration.verdicts(@attempt.scene(), played))
       none => output.say("Nobody has moved yet.")
     }
-    :sheet => output.show(sheet.write(edit @attempt))
+    :sheet => output.add_lines(sheet.write(edit @attempt))
     :show(limit) => @show(limit, edit output)
     :look => @look(edit output)
     :rules => for rule in Rule.all {
       output.say(rule.wording(), "{"{rule.number()}".pad_start(2)}. ")
     }
-    :help => output.show(help + ["", board.key])
+    :help => output.add_lines(help + ["", board.key])
     :quit => {
       @has_quit = true
       output.say(`"Same time next week."`)
@@ -156,13 +156,13 @@ fn Session.drive(edit self, signals: [Manoeuvre], edit output: Page) {
 fn Session.take_turn(edit self, signal: Manoeuvre, edit output: Page) -> Bool {
   output.gap()
   played = @attempt.signal(signal) catch reason {
-    output.say("You can't signal {signal.name}: {explain(@attempt.search.scene, you, reason)}.")
+    output.say("You can't signal {signal.name}: {explain(@attempt.scene(), you, reason)}.")
     return false
   }
 
-  for line in narration.tell(@attempt.search.scene, played) { output.say(line) }
+  for line in narration.tell(@attempt.scene(), played) { output.say(line) }
   if not @attempt.is_over()
-      and small_talk.remark(@attempt.search.scene, played, @index) is some(remark) {
+      and small_talk.remark(@attempt.scene(), played, @index) is some(remark) {
     output.say("\"{remark}\"")
   }
 
@@ -198,13 +198,13 @@ fn Session.hint(edit self, edit output: Page) {
 
 fn Session.show(edit self, limit: Int?, edit output: Page) {
   shown = demonstrate(edit @attempt, @is_over(), limit)
-  scene = @attempt.search.scene
+  scene = @attempt.scene()
   for step in shown.steps {
-    output.show(["", "Turn {step.number}."])
+    output.add_lines(["", "Turn {step.number}."])
     for line in narration.tell(scene, step.played) { output.say(line) }
     for block in step.foiled { output.say(narration.tell_foiled(scene, block)) }
     output.gap()
-    output.show(dashboard.draw(scene, step.played.after))
+    output.add_lines(dashboard.draw(scene, step.played.after))
   }
 
   output.gap()
@@ -229,15 +229,15 @@ fn Session.conclude(edit self, edit output: Page) {
 
 fn Session.brief(self, edit output: Page) {
   lesson = lessons[@index]
-  output.show(["", "Lesson {@index + 1} of {lessons.size}: {lesson.title}", ""])
+  output.add_lines(["", "Lesson {@index + 1} of {lessons.size}: {lesson.title}", ""])
   output.say(lesson.briefing)
   @look(edit output)
-  output.show(["", board.key])
+  output.add_lines(["", board.key])
 }
 
 fn Session.look(self, edit output: Page) {
   output.gap()
-  output.show(dashboard.draw(@attempt.search.scene, @attempt.now()))
+  output.add_lines(dashboard.draw(@attempt.scene(), @attempt.now()))
 }
 
 fn Session.prompt(self, edit output: Page) {
@@ -245,6 +245,6 @@ fn Session.prompt(self, edit output: Page) {
   if @is_over() {
     output.say("What now? (next, retry, sheet, back, show, undo, why, lessons, quit)")
   } else {
-    output.say(dashboard.prompt(@attempt.search.scene, @attempt.now(), @attempt.turns.size + 1))
+    output.say(dashboard.prompt(@attempt.scene(), @attempt.now(), @attempt.turns.size + 1))
   }
 }

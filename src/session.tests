@@ -9,7 +9,7 @@ pub fn session_with(index: Size, take attempt: Drive) -> Session { Session { ind
 
 // Returns a copy that has searched nothing yet. The game is left as it was.
 pub fn forgetful_copy(edit game: Session) -> Session {
-  remembered = replace(edit game.attempt.search, Search.new(game.attempt.search.scene))
+  remembered = replace(edit game.attempt.search, Search.new(game.attempt.scene()))
   forgetful = copy game
   game.attempt.search = remembered
   forgetful

@@ -7,7 +7,7 @@ data Sheet { marks: List<Slip>, par: Int }
 
 fn fill_in(edit attempt: Drive) -> Sheet {
   proved require attempt.was_opposed_perfectly()
-  claim attempt.search.scene == old attempt.search.scene
+  claim attempt.scene() == old attempt.scene()
   claim prospect(attempt, 0) == result.par
 
   // The sheet adds up.
@@ -19,7 +19,7 @@ fn fill_in(edit attempt: Drive) -> Sheet {
 
 pub fn write(edit attempt: Drive) -> List<Text> {
   proved require attempt.was_opposed_perfectly()
-  claim attempt.search.scene == old attempt.search.scene
+  claim attempt.scene() == old attempt.scene()
 
   if attempt.turns.is_empty() { return ["Nobody has moved yet."] }
 

@@ -18,7 +18,7 @@ pub spec fn turns_lost(marks: [Slip]) -> Int {
 // Returns the turns in all that you could still be sure of winning in, once this many were driven.
 pub spec fn prospect(attempt: Drive, turn: Int) -> Int? {
   standing = attempt.after_turn(turn)
-  turn + try fewest_turns(attempt.search.scene, standing.position, standing.fuel)
+  turn + try fewest_turns(attempt.scene(), standing.position, standing.fuel)
 }
 
 // Tests that a turn's mark, or its lack of one, says what it did to the prospect.
@@ -45,13 +45,13 @@ spec fn are_due_up_to(last: Int, marks: [Slip], attempt: Drive) -> Bool {
 spec fn name_the_hints(marks: [Slip], attempt: Drive) -> Bool {
   every mark in marks {
     before = attempt.after_turn(mark.turn - 1)
-    is_due_hint(attempt.search.scene, before, mark.instead.signal, mark.instead.finish.lap)
+    is_due_hint(attempt.scene(), before, mark.instead.signal, mark.instead.finish.lap)
   }
 }
 
 pub fn slips(edit attempt: Drive) -> List<Slip> {
   proved require attempt.was_opposed_perfectly()
-  claim attempt.search.scene == old attempt.search.scene
+  claim attempt.scene() == old attempt.scene()
 
   claim are_due_up_to(attempt.turns.size, result, old attempt)
   claim name_the_hints(result, old attempt)
@@ -92,7 +92,7 @@ proof fn prospects_never_improve(attempt: Drive, earlier: Int, later: Int) {
 
   if earlier < later {
     prospects_never_improve(attempt, earlier, later - 1)
-    spec scene = attempt.search.scene
+    spec scene = attempt.scene()
     spec played = attempt.turns[later - 1]
     prove played.before == attempt.after_turn(later - 1)
       and played.before.fuel == played.after.fuel + 1

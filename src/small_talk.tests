@@ -13,7 +13,7 @@ test "the instructor speaks up on a blocked exit, on a new lap and as the fuel r
   var attempt = lessons[0].begin(), remarks = List<(Int, Text)>()
   for number in 1..=lessons[0].fuel {
     played = attempt.signal(if number == 3 { :exit } else { :ahead })
-    if remark(attempt.search.scene, played, 0) is some(words) { remarks.push((number, words)) }
+    if remark(attempt.scene(), played, 0) is some(words) { remarks.push((number, words)) }
   }
 
   expect remarks.map(((number, _)) => number) == [3, 8, 16, 20, 24]
@@ -23,9 +23,8 @@ test "the instructor speaks up on a blocked exit, on a new lap and as the fuel r
 // Types any signal that can be given. Returns the turn, and all that was printed as one line.
 fn Session.any_turn(edit self, edit rng: random.Rng) -> (Turn, Text) {
   position = @attempt.now().position
-  signals = Manoeuvre.all.filter(
-    signal => position.with_signal(@attempt.search.scene, you, signal) is not none
-  )
+  signals =
+    Manoeuvre.all.filter(signal => position.with_signal(@attempt.scene(), you, signal) is not none)
   said = @respond(pick(edit rng, signals).name).lines.join(" ")
   (@attempt.turns.last() else panic("it took a turn"), said)
 }
