@@ -1,7 +1,30 @@
-// The instructor's assessment of a drive that has ended.
+// The end of a lesson: how the drive ended, and the instructor's assessment of it.
 import ./drive { Drive }
 import ./slips { Slip, slips }
 import ./way_out { best_way }
+
+// Returns a paragraph at a time.
+pub fn write(edit attempt: Drive, has_given_up: Bool) -> List<Text> {
+  proved require attempt.was_opposed_perfectly()
+  claim attempt.scene() == old attempt.scene()
+
+  [
+    ending(attempt, has_given_up),
+    "The instructor consults the clipboard.",
+    "\"{assess(edit attempt).join(" ")}\"",
+  ]
+}
+
+fn ending(attempt: Drive, has_given_up: Bool) -> Text {
+  lap = attempt.now().lap()
+  if attempt.is_won() {
+    "You have left, on lap {lap}. Nobody could legally prevent it."
+  } else if has_given_up {
+    "You put on the hazard lights, on lap {lap}."
+  } else {
+    "The fuel runs out on lap {lap}. The traffic goes carefully round you."
+  }
+}
 
 fn correction(slip: Slip) -> Text {
   instead = slip.instead.signal
@@ -9,7 +32,7 @@ fn correction(slip: Slip) -> Text {
 }
 
 // Returns the instructor's remarks, of which the first names the lap.
-pub fn assess(edit attempt: Drive) -> List<Text> {
+fn assess(edit attempt: Drive) -> List<Text> {
   proved require attempt.was_opposed_perfectly()
   claim attempt.scene() == old attempt.scene()
 

@@ -61,17 +61,19 @@ test "giving up ends the lesson with an assessment" {
 }
 
 // Types each signal on a line of its own, so that a blocked one doesn't stop the rest.
-fn ending(lesson: Int, signals: Str) -> Text { answer(lesson, signals.words().list()).join(" ") }
+fn said_after(lesson: Int, signals: Str) -> Text {
+  answer(lesson, signals.words().list()).join(" ")
+}
 
 test "lesson 7 can be left on lap 1, and the instructor knows it" {
-  expect ending(7, "a e w a a a a e a a a a a s a e").contains("You have left, on lap 1.")
+  expect said_after(7, "a e w a a a a e a a a a a s a e").contains("You have left, on lap 1.")
   expect answer(7, ["give up"]).join(" ").contains("You could have left on lap 1.")
 }
 
 test "an extra lap is a mistake, even if it takes no longer" {
-  expect ending(5, "a a a a a a e a a a a a s a e").contains("You have left, on lap 2.")
+  expect said_after(5, "a a a a a a e a a a a a s a e").contains("You have left, on lap 2.")
 
-  said = ending(5, "a a a a a a f f f f e a a f e")
+  said = said_after(5, "a a a a a a f f f f e a a f e")
   expect said.contains("You have left, on lap 3.")
   expect said.contains(
     `"You could have left on lap 2. On turn 7 you signalled fast. The signal was exit."`

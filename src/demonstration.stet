@@ -1,7 +1,10 @@
 // The instructor drives the way out, by following his own hints. Your drive stays as it is.
+import ./dashboard
 import ./drive { Drive, Standing, Turn, play_turn }
 import ./due_hint { is_due_hint }
 import ./foiled { Block, are_foiled_blocks, foiled_blocks }
+import ./narration
+import ./page { Page }
 import ./perfect_play { fewest_turns, is_sure }
 import ./scene { Scene }
 import ./search { Search }
@@ -42,6 +45,20 @@ pub fn demonstrate(edit attempt: Drive, is_over: Bool, limit: Int?) -> Demonstra
       return Demonstration { steps, lap: way.finish.lap }
     }
   }
+}
+
+// Tells each step with its board, and then the lap.
+pub fn Demonstration.write(self, scene: Scene, edit output: Page) {
+  for step in @steps {
+    output.add_lines(["", "Turn {step.number}."])
+    for line in narration.tell(scene, step.played) { output.say(line) }
+    for block in step.foiled { output.say(narration.tell_foiled(scene, block)) }
+    output.gap()
+    output.add_lines(dashboard.draw(scene, step.played.after))
+  }
+
+  output.gap()
+  output.say("\"That way leaves on lap {@lap}. The car is where you left it.\"")
 }
 
 fn follow_hint(edit search: Search, from: Standing, number: Int) -> (Step, Way) {

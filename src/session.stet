@@ -5,6 +5,8 @@ import ./dashboard
 import ./debrief
 import ./demonstration { demonstrate }
 import ./drive { Drive }
+import ./help
+import ./hint
 import ./lessons { lessons }
 import ./narration
 import ./page { Page }
@@ -14,35 +16,6 @@ import ./scene { you }
 import ./sheet
 import ./slips { slips }
 import ./small_talk
-import ./way_out { best_way }
-
-const help: List<Text> = [
-  "You are @. Leave by the *STARRED* exit before the fuel runs out. Each turn you",
-  "signal, the traffic moves, and then you do as you signalled, if you still can.",
-  "",
-  "Signals (a first letter will do, and so will several in a line, as in 'f f e'):",
-  "  ahead     one space clockwise, or onto the roundabout",
-  "  fast      two spaces",
-  "  lane      one space forward, into the other lane",
-  "  exit      off the roundabout, from a # space",
-  "  wait      stay where you are, at an entrance or on a crossing",
-  "  stall     stay where you are, on a roundabout",
-  "",
-  "Other commands:",
-  "  rules     the ten rules that everyone obeys",
-  "  why       what each driver could and couldn't have done last turn",
-  "  hint      ask the instructor",
-  "  sheet     your turns so far, and what each one cost",
-  "  show      watch the way out, or 'show 2' for its first two turns",
-  "  look      the board again",
-  "  undo      take back a turn",
-  "  back      return to the latest marked turn, or 'back 3' to turn 3",
-  "  give up   end the lesson, and hear how it went",
-  "  retry     this lesson from the start",
-  "  next      the next lesson",
-  "  lessons   list the lessons, and 'lesson 3' to go to one",
-  "  quit      leave the game, which is easier",
-]
 
 // `index` says which lesson is being driven.
 pub type Session {
@@ -68,9 +41,7 @@ spec fn Session.is_same_game_as(self, other: Session) -> Bool {
 
 pub fn Session.greet(self) -> Page {
   var output = Page {}
-  output.add_lines(["TAKE THE NEXT EXIT", ""])
-  output.add_lines(help.first_items(2))
-  output.say("Type 'help' for the signals, and 'rules' for the rules.")
+  output.add_lines(help.greeting())
   @brief(edit output)
   @prompt(edit output)
   output
@@ -114,18 +85,22 @@ fn Session.obey(edit self, order: Command, edit output: Page) {
       @has_given_up = true
       @conclude(edit output)
     }
-    :hint => @hint(edit output)
+    :hint => output.say(hint.write(edit @attempt))
     :why => match @attempt.turns.last() {
       some(played) => output.add_lines(narration.verdicts(@attempt.scene(), played))
       none => output.say("Nobody has moved yet.")
     }
     :sheet => output.add_lines(sheet.write(edit @attempt))
-    :show(limit) => @show(limit, edit output)
+    :show(limit) => {
+      shown = demonstrate(edit @attempt, @is_over(), limit)
+      shown.write(@attempt.scene(), edit output)
+      @look(edit output)
+    }
     :look => @look(edit output)
     :rules => for rule in Rule.all {
       output.say(rule.wording(), "{"{rule.number()}".pad_start(2)}. ")
     }
-    :help => output.add_lines(help + ["", board.key])
+    :help => output.add_lines(help.write())
     :quit => {
       @has_quit = true
       output.say(`"Same time next week."`)
@@ -186,45 +161,9 @@ fn Session.resume(edit self, edit output: Page) {
   @look(edit output)
 }
 
-fn Session.hint(edit self, edit output: Page) {
-  way = best_way(edit @attempt.search, @attempt.now()) else return output.say(
-    `"There is no way out from here, on this fuel." Try 'undo' or 'give up'.`
-  )
-
-  turns = way.finish.turns.with_noun("turn", "turns")
-  warning = if way.is_refused { " Expect it to be refused." } else { "" }
-  output.say("\"I would signal {way.signal.name}.{warning} We could be out in {turns}.\"")
-}
-
-fn Session.show(edit self, limit: Int?, edit output: Page) {
-  shown = demonstrate(edit @attempt, @is_over(), limit)
-  scene = @attempt.scene()
-  for step in shown.steps {
-    output.add_lines(["", "Turn {step.number}."])
-    for line in narration.tell(scene, step.played) { output.say(line) }
-    for block in step.foiled { output.say(narration.tell_foiled(scene, block)) }
-    output.gap()
-    output.add_lines(dashboard.draw(scene, step.played.after))
-  }
-
-  output.gap()
-  output.say("\"That way leaves on lap {shown.lap}. The car is where you left it.\"")
-  @look(edit output)
-}
-
 fn Session.conclude(edit self, edit output: Page) {
   output.gap()
-  lap = @attempt.now().lap()
-  if @attempt.is_won() {
-    output.say("You have left, on lap {lap}. Nobody could legally prevent it.")
-  } else if @has_given_up {
-    output.say("You put on the hazard lights, on lap {lap}.")
-  } else {
-    output.say("The fuel runs out on lap {lap}. The traffic goes carefully round you.")
-  }
-
-  output.say("The instructor consults the clipboard.")
-  output.say("\"{debrief.assess(edit @attempt).join(" ")}\"")
+  for paragraph in debrief.write(edit @attempt, @has_given_up) { output.say(paragraph) }
 }
 
 fn Session.brief(self, edit output: Page) {
