@@ -1,7 +1,7 @@
 // What you see before each signal: the gauges, the board and who is on it.
 import ./board
 import ./drive { Standing }
-import ./highway_code { signal_refusal }
+import ./highway_code { signal_breach }
 import ./position { Manoeuvre, Vehicle }
 import ./scene { Scene, you }
 
@@ -36,7 +36,7 @@ fn legend(scene: Scene, who: Size, vehicle: Vehicle) -> Text {
 // `turn` is the one to come, counted from 1.
 pub fn prompt(scene: Scene, standing: Standing, turn: Int) -> Text {
   vehicle = standing.position.vehicles[you]
-  signals = Manoeuvre.all.filter(signal => signal_refusal(scene, you, vehicle, signal) is none)
+  signals = Manoeuvre.all.filter(signal => signal_breach(scene, you, vehicle, signal) is none)
   names = signals.map(signal => signal.name).join(", ")
   "Turn {turn}, lap {standing.lap()}, fuel {standing.fuel}. Your signal? ({names})"
 }

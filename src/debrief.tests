@@ -60,7 +60,7 @@ test "giving up ends the lesson with an assessment" {
   expect answer(1, ["give up", each("a", "hint", "give up")])[0] == "This lesson is over."
 }
 
-// Types each signal on a line of its own, so that a blocked one doesn't stop the rest.
+// Types each signal on a line of its own, so that a refused one doesn't stop the rest.
 fn said_after(lesson: Int, signals: Str) -> Text {
   answer(lesson, signals.words().list()).join(" ")
 }

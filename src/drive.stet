@@ -1,5 +1,5 @@
 // One attempt at a lesson: the turns so far, the fuel and the laps.
-import ./highway_code { signal_refusal }
+import ./highway_code { signal_breach }
 import ./perfect_play { is_sure, is_sure_from }
 import ./position { Manoeuvre, Position, Vehicle }
 import ./real_reply { after_reply, goes_through }
@@ -82,7 +82,7 @@ pub spec fn after_real_turn(scene: Scene, before: Standing, signal: Manoeuvre) -
   none
 }
 
-// Fails with the `Refusal` if the rules don't allow the signal.
+// Fails with the `Breach` if the signal can't be given.
 pub fn play_turn(edit search: Search, before: Standing, signal: Manoeuvre) -> Turn {
   require before.fuel > 0
   claim search.scene == old search.scene
@@ -116,7 +116,7 @@ pub fn play_turn(edit search: Search, before: Standing, signal: Manoeuvre) -> Tu
   }
 
   vehicle = before.position.vehicles[you]
-  if signal_refusal(search.scene, you, vehicle, signal) is some(reason) { fail reason }
+  if signal_breach(search.scene, you, vehicle, signal) is some(reason) { fail reason }
   signalled = before.position.with_signal(search.scene, you, signal) else panic("it's allowed")
   traffic = search.reply(signalled, before.fuel)
   yours = your_move(search.scene, traffic.last()?.after else signalled)
@@ -178,7 +178,7 @@ pub fn Drive.is_won(self) -> Bool {
   has_left(@scene(), @now().position)
 }
 
-// A signal that's refused costs nothing.
+// Fails if the signal can't be given, which costs nothing. One that's refused takes the turn.
 pub fn Drive.signal(edit self, signal: Manoeuvre) -> Turn {
   require not @is_over()
   claim @turns == if succeeds { old @turns + [result] } else { old @turns }

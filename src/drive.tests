@@ -1,5 +1,5 @@
 import ./fixtures { after_signals, circle, other, outer, player }
-import ./highway_code { Refusal }
+import ./highway_code { Breach }
 
 fn behind_a_car(fuel: Size) -> Drive {
   Drive.new(circle([player(outer(1), stalls: 0), other(:car, outer(2))]), fuel)
@@ -13,9 +13,9 @@ test "the traffic blocks an exit that you've signalled, and you go on round" {
   expect attempt.now().fuel == 7 and not attempt.is_over()
 }
 
-test "a signal that's refused costs no fuel" {
+test "a signal that can't be given costs no fuel" {
   var attempt = behind_a_car(9)
-  expect attempt.signal(:stall) fails Refusal.battery_flat
+  expect attempt.signal(:stall) fails Breach.battery_flat
   expect attempt.now() == attempt.start
 }
 

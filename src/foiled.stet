@@ -1,6 +1,6 @@
 // The blocks that would have held you up, if the rules had allowed them.
 import ./drive { Turn }
-import ./highway_code { Refusal, refusal }
+import ./highway_code { Breach, refusal }
 import ./offences { breaks, can_be_supposed }
 import ./perfect_play { is_sure_from }
 import ./position { Manoeuvre, Position }
@@ -8,7 +8,7 @@ import ./scene { Scene, you }
 import ./search { Search }
 import ./turn { after_signal, has_signalled }
 
-pub data Block { who: Size, manoeuvre: Manoeuvre, reason: Refusal }
+pub data Block { who: Size, manoeuvre: Manoeuvre, reason: Breach }
 
 // Tests that the move is illegal, though not under rule 1, 2 or 4, and would have held you up.
 spec fn is_foiled(
@@ -19,7 +19,7 @@ spec fn is_foiled(
   promised: Int,
 ) -> Bool {
   opaque
-  (any reason: Refusal { breaks(scene, position, who, manoeuvre, reason) })
+  (any reason: Breach { breaks(scene, position, who, manoeuvre, reason) })
     and can_be_supposed(scene, position, who, manoeuvre)
     and after_supposing(scene, position, who, manoeuvre) is some(supposed)
     and breaks_promise(scene, supposed, who, promised)

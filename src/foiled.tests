@@ -97,7 +97,7 @@ test "in each lesson, the foiled blocks are the ones that the referee finds" {
 
 test "in scattered traffic, the foiled blocks are the ones that the referee finds" {
   set_time_limit(120s)
-  var rng = random.new(1), reasons = List<Refusal>()
+  var rng = random.new(1), reasons = List<Breach>()
   for round in 0..600 {
     var attempt = Drive.new(scattered(edit rng, lessons[round % 3].roundabouts, 4), horizon)
     if attempt.search.advice(attempt.start.position, horizon) is none { continue }

@@ -1,4 +1,9 @@
-// The rule book. `refusal` is the only judge of a move, for the player and the traffic alike.
+// The highway code, which applies the ten rules to the player and the traffic alike. rule_book.stet
+// has them in words.
+//
+// A signal meets the rules twice. If `signal_breach` rules it out, it "can't be given", and costs
+// nothing. Otherwise the traffic moves, and then `refusal` judges the move, as it does every move.
+// A signal is only called "refused" if it's stopped there, which costs the turn.
 import ./offences {
   breaks, can_be_supposed, destination, is_at_fault, is_blocked, is_obstacle, is_open,
   signal_breaks, strays,
@@ -7,8 +12,8 @@ import ./position { Manoeuvre, Position, Vehicle }
 import ./road { SpaceId }
 import ./scene { Scene, you }
 
-// Where a case holds a number, it's the other vehicle concerned.
-pub type Refusal =
+// How a move or a signal would break a rule. A case's number is the other vehicle concerned.
+pub type Breach =
   | no_other_lane
   | no_exit_here
   | not_on_roundabout
@@ -50,14 +55,14 @@ pub fn course(scene: Scene, who: Size, from: SpaceId?, manoeuvre: Manoeuvre) -> 
 }
 
 // Returns why the vehicle may not make this manoeuvre now, or none if it may.
-pub fn refusal(scene: Scene, position: Position, who: Size, manoeuvre: Manoeuvre) -> Refusal? {
+pub fn refusal(scene: Scene, position: Position, who: Size, manoeuvre: Manoeuvre) -> Breach? {
   // A reason that's given is true of the move, and of any vehicle that it names. So a move that
   // breaks no rule is never refused.
   claim if result is some(reason) { breaks(scene, position, who, manoeuvre, reason) }
 
   // A move that's allowed breaks none of the ten rules.
   claim if result is none {
-    every reason: Refusal { not breaks(scene, position, who, manoeuvre, reason) }
+    every reason: Breach { not breaks(scene, position, who, manoeuvre, reason) }
   }
 
   // No move that's allowed drives into or through a vehicle.
@@ -102,10 +107,10 @@ pub fn refusal(scene: Scene, position: Position, who: Size, manoeuvre: Manoeuvre
 
 // Returns why a learner may not signal this manoeuvre, or none if it may. Other vehicles don't come
 // into it, since they'll have moved by then.
-pub fn signal_refusal(scene: Scene, who: Size, vehicle: Vehicle, signal: Manoeuvre) -> Refusal? {
+pub fn signal_breach(scene: Scene, who: Size, vehicle: Vehicle, signal: Manoeuvre) -> Breach? {
   claim if result is some(reason) { signal_breaks(scene, who, vehicle, signal, reason) }
   claim if result is none {
-    every reason: Refusal { not signal_breaks(scene, who, vehicle, signal, reason) }
+    every reason: Breach { not signal_breaks(scene, who, vehicle, signal, reason) }
   }
 
   if restriction(scene, who, vehicle, signal) is some(reason) { return reason }
@@ -179,7 +184,7 @@ fn is_stuck(scene: Scene, position: Position, who: Size) -> Bool {
   obstacle(scene, position, who, :ahead) is not none and is_thwarted(scene, position, who)
 }
 
-fn obstacle(scene: Scene, position: Position, who: Size, manoeuvre: Manoeuvre) -> Refusal? {
+fn obstacle(scene: Scene, position: Position, who: Size, manoeuvre: Manoeuvre) -> Breach? {
   claim if result is some(reason) { is_obstacle(scene, position, who, manoeuvre, reason) }
   claim (result is none) == is_open(scene, position, who, manoeuvre)
 
@@ -188,10 +193,10 @@ fn obstacle(scene: Scene, position: Position, who: Size, manoeuvre: Manoeuvre) -
 }
 
 // Applies the rules that would hold on an empty road.
-fn restriction(scene: Scene, who: Size, vehicle: Vehicle, manoeuvre: Manoeuvre) -> Refusal? {
+fn restriction(scene: Scene, who: Size, vehicle: Vehicle, manoeuvre: Manoeuvre) -> Breach? {
   claim if result is some(reason) { is_at_fault(scene, who, vehicle, manoeuvre, reason) }
   claim if result is none {
-    every reason: Refusal { not is_at_fault(scene, who, vehicle, manoeuvre, reason) }
+    every reason: Breach { not is_at_fault(scene, who, vehicle, manoeuvre, reason) }
   }
 
   kind = scene.drivers[who].kind
@@ -221,7 +226,7 @@ fn restriction(scene: Scene, who: Size, vehicle: Vehicle, manoeuvre: Manoeuvre) 
 }
 
 // Applies the rules about other vehicles.
-fn hazard(scene: Scene, position: Position, who: Size, manoeuvre: Manoeuvre) -> Refusal? {
+fn hazard(scene: Scene, position: Position, who: Size, manoeuvre: Manoeuvre) -> Breach? {
   from = position.vehicles[who].at
   way = course(scene, who, from, manoeuvre)
   to = try way.to
@@ -285,7 +290,7 @@ pub proof fn exits_are_taken_when_due(
     if refusal(scene, position, who, manoeuvre) returns none { end is none or end == exit }
   }
 
-  claim if is_due and signal_refusal(scene, who, vehicle, manoeuvre) returns none {
+  claim if is_due and signal_breach(scene, who, vehicle, manoeuvre) returns none {
     end is none or end == exit
   }
 }

@@ -11,7 +11,7 @@ fn situation(drivers: [Driver], signal: Manoeuvre = :ahead) -> Situation {
   Situation { scene, position }
 }
 
-fn Situation.refusal(self, who: Size, manoeuvre: Manoeuvre) -> Refusal? {
+fn Situation.refusal(self, who: Size, manoeuvre: Manoeuvre) -> Breach? {
   refusal(@scene, @position, who, manoeuvre)
 }
 
@@ -23,9 +23,9 @@ fn Situation.make(edit self, who: Size, manoeuvre: Manoeuvre) {
   @position = @position.after(@scene, who, manoeuvre) else panic("an illegal move")
 }
 
-fn signal_from(start: Place, signal: Manoeuvre, stalls: u8 = 1) -> Refusal? {
+fn signal_from(start: Place, signal: Manoeuvre, stalls: u8 = 1) -> Breach? {
   scene = circle([player(start, stalls)])
-  signal_refusal(scene, you, Position.at_start_of(scene).vehicles[you], signal)
+  signal_breach(scene, you, Position.at_start_of(scene).vehicles[you], signal)
 }
 
 const west_entrance: Place = :entrance(0, :west)
@@ -146,6 +146,6 @@ test "the back of a bus leaves an exit one turn after its front" {
 
 test "the second learner has to signal for its exit" {
   state = situation([player(inner(5)), other(:learner, outer(2))])
-  expect signal_refusal(state.scene, 1, state.position.vehicles[1], :ahead) == :exit_is_due
-  expect signal_refusal(state.scene, 1, state.position.vehicles[1], :exit) is none
+  expect signal_breach(state.scene, 1, state.position.vehicles[1], :ahead) == :exit_is_due
+  expect signal_breach(state.scene, 1, state.position.vehicles[1], :exit) is none
 }

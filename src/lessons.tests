@@ -75,11 +75,11 @@ test "each board fits the terminal, and each vehicle has its own letter" {
   expect Set.of(letters).size == letters.size and not letters.has('O') and not letters.has('V')
 }
 
-// It's the one signal that's set down without asking the rule book.
+// It's the one signal that's set down without asking the highway code.
 test "the second learner's opening signal is legal" {
   attempt = lessons[each(0..lessons.size)].begin()
   for who, vehicle in attempt.start.position.vehicles {
     signal = vehicle.signal else continue
-    expect highway_code.signal_refusal(attempt.scene(), who, vehicle, signal) is none
+    expect highway_code.signal_breach(attempt.scene(), who, vehicle, signal) is none
   }
 }

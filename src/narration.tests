@@ -3,7 +3,7 @@ import server/scenarios
 import ./dialogue { answer, text_after }
 import ./drive { Drive, Standing }
 import ./fixtures { after_signals, circle, inner, other, outer, pick, player, scattered }
-import ./highway_code { Refusal }
+import ./highway_code { Breach }
 import ./lessons { lessons }
 import ./main { expect_transcript }
 import ./referee { Referee, citation }
@@ -17,7 +17,7 @@ fn last_turn(drivers: [Driver], signals: [Manoeuvre]) -> (Scene, Turn) {
   (scene, attempt.turns.last() else panic("there was a signal"))
 }
 
-test "a blocked exit is explained" {
+test "a refused exit is explained" {
   (scene, played) = last_turn([player(outer(1)), other(:car, outer(2))], [:ahead, :exit])
   expect tell(scene, played) == [
     "You signal exit.",
@@ -144,7 +144,7 @@ fn random_turns(edit rng: random.Rng, scene: Scene) -> List<Turn> {
 
 // Reads the rule and the vehicle back out of a printed clause, and expects one of the faults to
 // have both. Returns the rule's number.
-fn checked_rule(scene: Scene, who: Size, clause: Str, faults: [Refusal]) -> Int {
+fn checked_rule(scene: Scene, who: Size, clause: Str, faults: [Breach]) -> Int {
   number = text_after("(rule ", clause)?.trim_suffix(")").to_int() else panic("it cites a rule")
   named = if who != you and clause.words().has("you") {
     some(you)

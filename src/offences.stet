@@ -1,6 +1,6 @@
-// What it means to break each rule. Only claims use this, and it mustn't call the rule book that it
-// judges.
-import ./highway_code { Refusal }
+// What it means to break each rule. Only claims use this, and it mustn't call the highway code
+// that it judges.
+import ./highway_code { Breach }
 import ./position { Manoeuvre, Position, Vehicle }
 import ./road { Space, SpaceId }
 import ./rule_book { broken_rule }
@@ -57,7 +57,7 @@ pub spec fn is_at_fault(
   who: Int,
   vehicle: Vehicle,
   manoeuvre: Manoeuvre,
-  reason: Refusal,
+  reason: Breach,
 ) -> Bool {
   kind = kind_of(scene, who)
   space = space_at(scene, vehicle.at)
@@ -85,7 +85,7 @@ spec fn wrongs(
   position: Position,
   who: Int,
   manoeuvre: Manoeuvre,
-  reason: Refusal,
+  reason: Breach,
   other: Int,
 ) -> Bool {
   from = position.vehicles.get(who)?.at
@@ -113,7 +113,7 @@ pub spec fn is_obstacle(
   position: Position,
   who: Int,
   manoeuvre: Manoeuvre,
-  reason: Refusal,
+  reason: Breach,
 ) -> Bool {
   match reason {
     :occupied(other)
@@ -127,7 +127,7 @@ pub spec fn is_obstacle(
 
 pub spec fn is_open(scene: Scene, position: Position, who: Int, manoeuvre: Manoeuvre) -> Bool {
   opaque
-  every reason: Refusal { not is_obstacle(scene, position, who, manoeuvre, reason) }
+  every reason: Breach { not is_obstacle(scene, position, who, manoeuvre, reason) }
 }
 
 // Tests that no move that rule 3 or 8 asks for is open.
@@ -147,7 +147,7 @@ pub spec fn breaks(
   position: Position,
   who: Int,
   manoeuvre: Manoeuvre,
-  reason: Refusal,
+  reason: Breach,
 ) -> Bool {
   vehicle = position.vehicles.get(who) else return false
   blocked = is_blocked(scene, position, who)
@@ -174,20 +174,20 @@ pub spec fn can_be_supposed(
   who: Int,
   manoeuvre: Manoeuvre,
 ) -> Bool {
-  drives(manoeuvre) and every reason: Refusal {
+  drives(manoeuvre) and every reason: Breach {
     if broken_rule(reason).number() is 1 | 2 | 4 {
       not breaks(scene, position, who, manoeuvre, reason)
     }
   }
 }
 
-// Tests that this is a true reason to refuse the signal.
+// Tests that this is a true reason why the signal can't be given.
 pub spec fn signal_breaks(
   scene: Scene,
   who: Int,
   vehicle: Vehicle,
   signal: Manoeuvre,
-  reason: Refusal,
+  reason: Breach,
 ) -> Bool {
   if reason == :exit_is_due { return who != you and strays(scene, who, vehicle.at, signal) }
   is_at_fault(scene, who, vehicle, signal, reason)

@@ -1,5 +1,5 @@
 // Where every vehicle is. Only this module can change a position.
-import ./highway_code { course, is_drivable, refusal, signal_refusal }
+import ./highway_code { course, is_drivable, refusal, signal_breach }
 import ./offences { can_be_supposed, destination, drives }
 import ./road { SpaceId, spaces_per_lap }
 import ./scene { Scene, you }
@@ -60,14 +60,14 @@ pub fn Position.occupant(self, space: SpaceId) -> Size? {
   @vehicles.find_where(vehicle => vehicle.fills(space))
 }
 
-// Returns the position once a learner has given this signal, or none if the rules refuse it.
+// Returns the position once a learner has given this signal, or none if it can't be given.
 pub fn Position.with_signal(self, scene: Scene, who: Size, signal: Manoeuvre) -> Position? {
-  claim (result is none) == (signal_refusal(scene, who, @vehicles[who], signal) is not none)
+  claim (result is none) == (signal_breach(scene, who, @vehicles[who], signal) is not none)
   claim if result is some(next) {
     next.vehicles[who] == Vehicle { ..@vehicles[who], signal } and next.differs_only_in(who, self)
   }
 
-  if signal_refusal(scene, who, @vehicles[who], signal) is not none { return none }
+  if signal_breach(scene, who, @vehicles[who], signal) is not none { return none }
   var next = self
   next.vehicles[who].signal = signal
   next

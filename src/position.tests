@@ -19,7 +19,7 @@ test "a second learner starts with a signal, and you start without one" {
   expect position.vehicles.map(vehicle => vehicle.signal) == [none, :ahead]
 }
 
-// The rule book cites rule 8 for both of these, which hides the other rule that they break.
+// The highway code cites rule 8 for both of these, which hides the other rule that they break.
 test "a wrong exit can't be supposed if it's full, or for a tractor that must rest" {
   (kind, rival) = each((Kind.car, Place.exit(0, :south)), (Kind.tractor, inner(0)))
   scene = circle([player(inner(6)), other(kind, outer(3), to: "W"), other(:car, rival, to: "S")])

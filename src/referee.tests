@@ -1,8 +1,8 @@
 // A second reading of the ten rules, written from their wording, for the tests to share.
 //
-// It follows a game on a board of its own. It mustn't use the road's tables, the routes or the rule
-// book, or it would share their mistakes.
-import ./highway_code { Refusal }
+// It follows a game on a board of its own. It mustn't use the road's tables, the routes or the
+// highway code, or it would share their mistakes.
+import ./highway_code { Breach }
 import ./position { Manoeuvre }
 import ./road { Place, Roundabout, Side }
 import ./scene { Driver, you }
@@ -165,8 +165,8 @@ pub fn Referee.passes_exit(self, who: Size, manoeuvre: Manoeuvre) -> Bool {
 }
 
 // Lists what would be wrong with the manoeuvre even on an empty road.
-fn Referee.own_faults(self, piece: Piece, manoeuvre: Manoeuvre) -> List<Refusal> {
-  var faults = List<Refusal>()
+fn Referee.own_faults(self, piece: Piece, manoeuvre: Manoeuvre) -> List<Breach> {
+  var faults = List<Breach>()
   kind = piece.driver.kind
   turning = if piece.at is some(at) { @turning(at) } else { none }
 
@@ -206,7 +206,7 @@ fn Referee.own_faults(self, piece: Piece, manoeuvre: Manoeuvre) -> List<Refusal>
 fn drives(manoeuvre: Manoeuvre) -> Bool { manoeuvre is not :wait | :stall }
 
 // Adds the wrongs that the manoeuvre would do to others, under rules 4 to 7.
-fn Referee.road_faults(self, who: Size, manoeuvre: Manoeuvre) -> List<Refusal> {
+fn Referee.road_faults(self, who: Size, manoeuvre: Manoeuvre) -> List<Breach> {
   piece = @pieces[who]
   path = @path(piece, manoeuvre)
   priority = if manoeuvre == :ahead and piece.at is some(at) { @priority(at) } else { none }
@@ -230,7 +230,7 @@ fn Referee.road_faults(self, who: Size, manoeuvre: Manoeuvre) -> List<Refusal> {
 }
 
 // Lists every true reason to refuse the manoeuvre. It's legal if there's none.
-pub fn Referee.faults(self, who: Size, manoeuvre: Manoeuvre) -> List<Refusal> {
+pub fn Referee.faults(self, who: Size, manoeuvre: Manoeuvre) -> List<Breach> {
   piece = @pieces[who]
   open = Manoeuvre.all.filter(choice => @road_faults(who, choice).is_empty())
   asked_for = open.filter(choice => match piece.signal {
@@ -257,7 +257,7 @@ pub fn Referee.could_drive(self, who: Size, manoeuvre: Manoeuvre) -> Bool {
   drives(manoeuvre) and not @faults(who, manoeuvre).any(fault => citation(fault).0 is 1 | 2 | 4)
 }
 
-pub fn Referee.signal_faults(self, who: Size, signal: Manoeuvre) -> List<Refusal> {
+pub fn Referee.signal_faults(self, who: Size, signal: Manoeuvre) -> List<Breach> {
   piece = @pieces[who]
   var faults = @own_faults(piece, signal)
   if who != you and drives(signal) and not @is_towards_exit(piece, signal) {
@@ -280,7 +280,7 @@ pub fn Referee.note_move(edit self, who: Size, manoeuvre: Manoeuvre) {
 }
 
 // Returns the number of the rule that a reason comes under, and the other vehicle concerned.
-pub fn citation(reason: Refusal) -> (Int, Size?) {
+pub fn citation(reason: Breach) -> (Int, Size?) {
   match reason {
     :no_other_lane | :no_exit_here | :not_on_roundabout => (1, none)
     :too_heavy | :must_rest => (2, none)

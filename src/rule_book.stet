@@ -1,5 +1,6 @@
-// The rules in words, and the explanation of each refusal.
-import ./highway_code { Refusal }
+// The rule book: the ten rules in words, and the explanation of each breach. highway_code.stet
+// applies them.
+import ./highway_code { Breach }
 import ./scene { Scene, you }
 
 pub type Rule =
@@ -31,7 +32,7 @@ pub fn Rule.wording(self) -> Str {
   }
 }
 
-pub table broken_rule(reason: Refusal) -> Rule {
+pub table broken_rule(reason: Breach) -> Rule {
   :no_other_lane or :no_exit_here or :not_on_roundabout => :road
   :too_heavy or :must_rest                             => :vehicle
   :signalled_otherwise                                 => :signal
@@ -44,8 +45,8 @@ pub table broken_rule(reason: Refusal) -> Rule {
   :not_a_learner or :battery_flat or :would_block_exit => :stalling
 }
 
-// Returns a clause such as "the bus is in the way (rule 4)", about a move that `who` was refused.
-pub fn explain(scene: Scene, who: Size, reason: Refusal) -> Text {
+// Returns a clause such as "the bus is in the way (rule 4)", about something that `who` may not do.
+pub fn explain(scene: Scene, who: Size, reason: Breach) -> Text {
   (they, their) = if who == you { ("you", "your") } else { ("it", "its") }
   clause: Text = match reason {
     :no_other_lane => "this roundabout has only one lane"

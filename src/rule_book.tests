@@ -1,7 +1,7 @@
 import ./dialogue { answer }
 import ./fixtures { circle, other, outer, player }
 
-fn explained(who: Size, reason: Refusal) -> Text {
+fn explained(who: Size, reason: Breach) -> Text {
   explain(circle([player(outer(1)), other(:bus, outer(5)), other(:hearse, outer(7))]), who, reason)
 }
 

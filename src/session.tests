@@ -15,7 +15,7 @@ pub fn forgetful_copy(edit game: Session) -> Session {
   forgetful
 }
 
-test "a signal that's refused is explained, and takes no turn" {
+test "a signal that can't be given is explained, and takes no turn" {
   expect answer(1, ["lane ahead"]) == [
     "",
     "You can't signal lane: this roundabout has only one lane (rule 1).",
@@ -25,7 +25,7 @@ test "a signal that's refused is explained, and takes no turn" {
   ]
 }
 
-test "a line of signals stops at the first that's blocked" {
+test "a line of signals stops at the first that's refused" {
   lines = answer(1, ["a a e a a"])
   expect lines.has("Your 'exit' is refused: the Micra is in the way (rule 4).")
   expect lines.last() == "Turn 4, lap 12, fuel 21. Your signal? (ahead, fast)"
@@ -78,12 +78,12 @@ test "plain back picks the latest marked turn, and then the one before" {
 }
 
 test "with nowhere to go back to, a lesson that was given up stays over" {
-  (line, refusal) = each(
+  (line, reply) = each(
     ("back", `"I have nothing marked."`),
     ("back 2", "There's no such turn to go back to."),
     ("back 99999999999999999999", "There's no such turn to go back to."),
   )
-  expect answer(1, ["a", "give up", line])[0] == refusal
+  expect answer(1, ["a", "give up", line])[0] == reply
   expect answer(1, ["a", "give up", line, "sheet"]) == answer(1, ["a", "give up", "sheet"])
 }
 

@@ -25,7 +25,7 @@ const on_a_new_lap: List<Text> = [
   "I was going to be a marine biologist.",
 ]
 
-const on_a_blocked_exit: List<Text> = [
+const on_a_refused_exit: List<Text> = [
   "Beautifully observed. Not by you.",
   "That was perfectly legal. I checked.",
   "Never mind. It was a very clear signal.",
@@ -46,7 +46,7 @@ pub fn remark(scene: Scene, played: Turn, lesson: Size) -> Text? {
   if played.after.fuel == low_fuel { return on_low_fuel }
   if played.signal == :stall { return in_rotation(on_a_stall, lesson) }
   if played.signal == :exit and played.yours.manoeuvre != :exit {
-    return in_rotation(on_a_blocked_exit, lesson + played.after.lap())
+    return in_rotation(on_a_refused_exit, lesson + played.after.lap())
   }
 
   if played.after.lap() == played.before.lap() { return none }

@@ -9,7 +9,7 @@ import ./referee { Referee }
 import ./scene { you }
 import ./session { Session, session_with }
 
-test "the instructor speaks up on a blocked exit, on a new lap and as the fuel runs low" {
+test "the instructor speaks up on a refused exit, on a new lap and as the fuel runs low" {
   var attempt = lessons[0].begin(), remarks = List<(Int, Text)>()
   for number in 1..=lessons[0].fuel {
     played = attempt.signal(if number == 3 { :exit } else { :ahead })

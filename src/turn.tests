@@ -1,6 +1,6 @@
 import random
 import ./fixtures { pick, scattered }
-import ./highway_code { refusal, signal_refusal }
+import ./highway_code { refusal, signal_breach }
 import ./lessons { lessons }
 import ./referee { Referee }
 import ./road { Place }
@@ -9,7 +9,7 @@ fn place_of(scene: Scene, position: Position, who: Size) -> Place? {
   scene.road.spaces[try position.vehicles[who].at].place
 }
 
-// Judges a move by its outcome alone, and asks nothing of the rule book.
+// Judges a move by its outcome alone, and asks nothing of the highway code.
 fn expect_impeccable(scene: Scene, before: Position, move: Move) {
   who = move.who
   kind = scene.drivers[who].kind
@@ -93,7 +93,7 @@ fn Game.signal(edit self, who: Size) {
   legal = Manoeuvre.all.filter(signal => @judge.signal_faults(who, signal).is_empty())
   for signal in Manoeuvre.all {
     expect (@position.with_signal(@scene, who, signal) is not none) == legal.has(signal)
-    if signal_refusal(@scene, who, @position.vehicles[who], signal) is some(reason) {
+    if signal_breach(@scene, who, @position.vehicles[who], signal) is some(reason) {
       expect @judge.signal_faults(who, signal).has(reason)
     }
   }
