@@ -27,8 +27,6 @@ None.
 
 ## Other rules that a player would notice
 **Driving**
-- A signal that can't be given from where you are costs nothing. One that's refused, because the
-  traffic has blocked it, costs the turn.
 - Every turn burns one unit of fuel, even a wait or a stall. Leaving on the last unit is a win.
 - A lap is eight spaces driven on any roundabouts. Lesson 1 starts on lap 12, and the rest on lap 1.
 - The traffic looks ahead as far as the fuel allows. It plays to keep you for the most turns, and
@@ -50,8 +48,8 @@ None.
   that's over. If there's no turn to go back to, nothing changes.
 
 **The instructor's advice**
-- He never gives up a turn or a lap for a signal that goes through. Any tie that's left goes to the
-  first of exit, fast, ahead, lane, wait and stall.
+- A tie between hints that README.md doesn't settle goes to the first of exit, fast, ahead, lane,
+  wait and stall.
 - The sheet and the assessment count only turns that weren't taken back, and ignore whether you
   asked for hints.
 - The sheet gives each turn's signal and whether it was refused, and then par, which is the lesson's

@@ -1,17 +1,22 @@
 # Take the Next Exit
 
-A terminal board game in which you must announce every move, and the opposing traffic keeps you
-circling by strictly legal means. There are nine lessons, from a village circle to five linked
-roundabouts.
+Take the Next Exit is a board game for the terminal. You are a learner driver who has to leave a
+roundabout before the fuel runs out. You signal each move before you make it, and the computer
+drives the rest of the traffic to keep you circling. Its drivers never break a rule, so you win by
+arranging that every move that would block you is illegal. There are nine lessons, from a village
+circle to five linked roundabouts.
+
+## Starting the game
+The game is written in Stet. Build it, and then run it with or without a lesson's number.
 
     stet build -o tmp/next-exit
-    tmp/next-exit        # starts at lesson 1
-    tmp/next-exit 4      # or at any other
+    tmp/next-exit
+    tmp/next-exit 4
 
-You are `@`, and you want the starred exit before the fuel runs out. Each turn you signal `ahead`,
-`fast`, `lane`, `exit`, `wait` or `stall`. The traffic moves, knowing that, and then you do as you
-signalled if it's still legal. In lesson 1, `a a` and then `exit` gets you this:
+This example gives three signals in lesson 1, and shows the end of what the game prints. The Micra
+gets to your exit first, and stops there.
 
+    $ echo 'ahead ahead exit' | tmp/next-exit | tail -n 24
     You signal exit.
     The Micra stops at the crossing for some ducks.
     Your 'exit' is refused: the Micra is in the way (rule 4).
@@ -32,123 +37,91 @@ signalled if it's still legal. In lesson 1, `a a` and then `exit` gets you this:
                | ^     = |
                   Pond
 
-Several signals on one line stop at the first that you can't give, or that's refused. The rest are
-set aside, even if the instructor expected that refusal.
+      @  you            for Home
+      M  Micra          Farm to Home
 
-`rules` prints the ten rules that everyone obeys, and `why` gives the verdict on every move that
-anyone might have made last turn. `help` lists the rest, such as `hint`, `undo` and `give up`.
+    Turn 4, lap 12, fuel 21. Your signal? (ahead, fast)
 
-`hint` names a signal that begins the quickest sure way out, on the earliest lap. If several do, the
-instructor prefers one that goes through. If the traffic will get his signal refused, he warns you:
+## Reading the board
+- You are `@`, and your exit is the one between stars, which here is `*HOME*`.
+- Every other vehicle is a capital letter, and the back of a bus is a small one. The list under the
+  board says where each is going.
+- Traffic goes clockwise. A space in the outer lane is `o`, or `#` if an exit turns off from it. If
+  there is an inner lane, its spaces are dots. The `~` marks are the island.
+- `=` is a crossing on the road out of a roundabout. A single `>`, `<`, `^` or `v` is an entrance.
 
-    "I would signal fast. Expect it to be refused. We could be out in 12 turns."
+## Playing
+On each turn you type a signal, or just its first letter. The prompt lists those that you can give.
 
-In or after a lesson, you can go over the drive with the instructor:
-- `sheet` lists your turns, and marks each one that made the way out worse, as in
-  `3. exit, refused. Cost 1 turn. The signal was fast.`
-- `back 3` returns to turn 3, and plain `back` to the latest mark.
-- `show` drives the way out for you to watch, or `show 2` its first two turns. It points out each
-  foiled block: a move that would have held you up, if the rules had allowed it.
+| Signal | What you do |
+|-|-|
+| `ahead` | You go one space, or join the roundabout. |
+| `fast` | You go two spaces. |
+| `lane` | You go one space forward, into the other lane. |
+| `exit` | You leave the roundabout from a `#` space. |
+| `wait` | You stay at an entrance or on a crossing. |
+| `stall` | You stay where you are on a roundabout, if the battery allows. |
 
-The laps in the assessment and in `show` count only the quickest sure ways out, and are the earliest
-of those. A slower way doesn't count, even where it ends on an earlier lap.
+The traffic then moves, knowing your signal, and you do as you signalled if that is still legal. If
+it isn't, your signal is *refused*: you are told which rule stopped you, you go ahead or wait
+instead, and the turn is spent. A signal that you can't give at all costs nothing.
 
-## What's proved
-These hold for any road and any position, unless the game stops with an error.
+You can put several signals on one line, but the line stops at the first that you can't give or that
+is refused. The rest are set aside, even if the instructor expected that refusal.
 
-**A move**
+These commands will help you, and `help` lists the others.
+- `rules` prints the ten rules that everyone obeys, and `why` says which moves each driver could and
+  couldn't have made last turn.
+- `hint` names a signal that begins the quickest *sure* way out, which is one that works whatever
+  the traffic does. If several do, the instructor picks the earliest lap, and then prefers a signal
+  that won't be refused. If his will be, he warns you.
+- `sheet` lists your turns, and marks each one that made the way out worse.
+- `undo` takes back a turn. `back 3` returns to turn 3, and plain `back` to the latest mark.
+- `show` drives the way out for you to watch, and `show 2` stops after two turns. It points out each
+  *foiled block*, which is a move that would have held you up if the rules had allowed it.
+
+When a lesson ends, the instructor tells you the lap on which you could have left. You can still use
+`sheet`, `back` and `show` then. The laps that he names, there and in `show`, count only the
+quickest sure ways out, and are the earliest of those. A slower way doesn't count, even where it
+ends on an earlier lap.
+
+## What is proved
+`stet prove` shows that these hold on any board, unless the game stops with an error.
 - No two vehicles are ever in the same space.
-- A move or a signal, yours or the traffic's, is refused just when it breaks one of the ten rules.
-  The reason is true of it, and of any vehicle that's named. src/offences.stet says what breaking
-  each rule means.
-- So nobody drives into or through a vehicle, joins a roundabout past one that has priority, or
-  joins or changes lane into the space where a learner has signalled to go.
-- Nobody leaves by a wrong exit, and traffic whose own exit is open can't drive past it. The second
-  learner can't signal to drive past its own. "Towards your exit" is measured along a shortest way.
-- A learner does what it signalled unless a rule prevents it, and then goes ahead, or else waits.
-  Every vehicle always has a legal move.
-- The mover ends where its manoeuvre leads, with a bus's tail following, and nobody else shifts. A
-  pause has to be earned and lasts one turn, and only a stall uses the battery.
+- A move or a signal, yours or the traffic's, is ruled out just when it breaks one of the ten rules,
+  and the reason that the game finds is true. src/offences.stet says what breaking each rule means.
+- A turn is your signal, one legal move by each other driver, and then your move, and it burns one
+  unit of fuel. You do what you signalled unless a rule prevents it.
+- The traffic plays perfectly: it never lets you out in fewer turns than it has to. Its reply
+  doesn't depend on what you asked before.
+- The hint is chosen as described above, and is missing only if there is no sure way out. The
+  instructor expects a refusal just when there would be one. `show` and the marks use that same
+  signal.
+- A turn is marked as costing turns, or as losing the lesson, just when it did. When you win, the
+  quickest sure win plus the turns that are marked as lost equals the turns that you drove.
+- Each turn in `show` is legal and keeps to a quickest sure way out, and it has just the blocks that
+  were really foiled.
+- `sheet` and `show` leave your drive as it was. Going back to a turn keeps just those before it.
+- The remark about fuel is chosen just when a turn leaves 4 units.
 
-**A turn**
-- The turn that's played is your signal, one legal move by each other driver in the order listed,
-  and then yours, each from the position that the one before left. It burns one unit of fuel.
-- Each turn begins where the last one ended, whatever has been taken back.
-- A signal that you can't give, such as `lane` where there's only one, takes no turn. Any other
-  takes a turn, even if the traffic then gets it refused.
+The proofs are about what the game works out, and not about the words that it prints. They also take
+it on trust that the spaces are joined up as they are drawn, that each driver starts and ends in the
+right place, and that laps are counted correctly.
 
-**Perfect play**
-- The computer's search gives the same answer as trying every legal move (src/perfect_play.stet),
-  however far ahead it looks and whatever it was asked before.
-- So the traffic never lets you out in fewer turns than it has to.
-- The signal that the instructor picks begins a quickest sure way out. He only has none if there's
-  no sure way on that fuel.
-- Even where several replies are equally good, the same signal on the same turn of the same drive
-  always gets the same one (src/real_reply.stet).
+## What is only tested
+`stet test --scripts` tries these. Each subject has its own .tests file in src/.
+- Every lesson can be won on its fuel. The test plays the hints against every legal reply.
+- The roads, the starts and the rules that are proved match the printed rules. A second, separately
+  written referee follows random games, and has to agree on every move and every printed reason.
+- Laps are counted correctly, on the sheet too. You really could have left on a lap that the
+  instructor names, you couldn't have left before the first one, and he blames the right turns.
+- `show` starts in the right place, and its turns join up into the drive that the hints would give.
+- The instructor only says that you have passed your exit if you have, and another driver is only
+  said to take its exit when it takes its own. You never run dry without hearing the fuel remark.
+- Commands are read correctly, a lesson ends when it should, and the board, the hints, the sheet and
+  the rest are printed correctly, whatever you asked or took back before. src/transcripts holds
+  thirty whole sessions, which have to match to the letter.
 
-**A hint**
-- Of the quickest signals, the instructor keeps those that lead out on the earliest lap, against the
-  replies that the traffic really gives. Of those he prefers one that won't be refused, and then
-  goes by a fixed order (src/due_hint.stet). So a turn has just one hint, whatever was asked before.
-- He expects the hinted signal to be refused just when it would be.
-- `show` drives that same signal on that turn, and he notes the same one if he marks the turn.
-
-**Going over a drive**
-- The sheet adds up: when you win, par plus the turns that are marked as lost is the turns that you
-  drove. Par is the quickest sure win.
-- A turn is marked as losing the lesson just when it threw away the last sure way out, and as
-  costing turns just when the quickest one now ends that much later.
-- Each turn in `show` is legal, and keeps to a quickest sure way out. That those turns join up into
-  the drive that you'd have by following the hints is only tested.
-- A block is called foiled just when it was illegal, could have been driven (it broke none of rules
-  1, 2 and 4), and would have spoiled that quickest way. The reason that's given is true of it.
-- `sheet` and `show` change nothing but what the search remembers, on which no reply or hint
-  depends.
-- Going back to a turn keeps just the turns before it. If you haven't driven it, you keep them all.
-
-**Small talk**
-- The remark that's chosen for a turn is the one about fuel just when that turn leaves 4 units. That
-  it's then printed, unless you've left, is only tested.
-
-**Where the proofs stop**
-- They take the road's table as given: which space is ahead, which is beside, where an exit turns
-  off and which space has priority. They also take each driver's entrance, exit and start as given.
-- They take the count of laps as given, and only use it to choose the hint. The laps on the sheet,
-  in the assessment and in `show` are only tested.
-- They cover what the game works out. Reading your commands and printing the answers are only
-  tested, as in printing a rule's number, the hint and its warning, the sheet or the assessment.
-
-## What's only tested
-- Every lesson can be won before the fuel runs out. The test is exhaustive: it plays the hints
-  against every legal reply. Another shows that simply driving to the exit loses each lesson.
-- The road's table, the starts, and that the proved rules are the ones that `rules` prints. A
-  referee with its own board and its own reading of all ten (src/referee.tests) follows random
-  games, in every lesson and in heavy traffic. It has to agree on every move, allowed or refused.
-- Each printed refusal cites a rule and a vehicle that the referee agrees with.
-- No printed answer depends on earlier hints, `undo` or `retry`. Every lesson is played beside a
-  copy that remembers nothing.
-- As they're printed, the warning is true, and the hint, `show`, the sheet and the assessment name
-  the same signal. Every signal is tried on each turn of each lesson's way out, and on drives that
-  stray from it in the first eight.
-- You really could have left on the lap that the instructor names, and the right turns are blamed.
-  Every lesson is driven with a lapse at each turn, and replayed with the instructor's correction.
-- You couldn't have left before the first lap that he names. In every lesson, all possible drives
-  are followed as far as that lap.
-- The sheet as it's printed, with its laps and hints. Each of those lapses is checked row by row.
-- Where `show` starts and stops, the lap that it names, and the order of its foiled blocks. The
-  referee finds the same blocks by plain minimax in the last four turns of each lesson's way out,
-  and in scattered traffic. It also agrees on the play that follows a move that's only supposed.
-- `back` prints what enough undos would, and reopens the lesson. A game with `sheet` and `show`
-  thrown in gets the same answers as one without, in the first eight lessons.
-- The instructor only says that you've passed your exit if you have, and another driver is said to
-  take its exit just when it takes its own. The referee follows random games on every lesson's road.
-- You never run dry without having heard the fuel remark, whatever you take back. That's tried on
-  random drives in the first eight lessons, and on one plain drive in the last.
-- Counting laps, telling that a lesson is over, the narration, the board and the commands.
-  src/transcripts has twenty-three whole sessions.
-
-## What's checked as it runs
-The game stops if one of these is false.
-- A lesson's vehicles start in different spaces.
-- The second learner has some legal signal to give.
-- There's a par for the sheet, and a sure way out from where `show` starts.
+Three things are checked as the game runs, and it stops if one is false. The vehicles have to start
+in different spaces, the second learner has to have a signal that it can give, and there has to be a
+sure way out from the start of the lesson and from wherever `show` begins.
