@@ -191,8 +191,6 @@ pub fn Road.distances_to(self, goal: SpaceId, may_go_fast: Bool = false) -> List
     invariant every from in 0..distances.size { @has_way_on(goal, may_go_fast, distances, from) }
 
     for id, space in @spaces {
-      invariant every from in 0..distances.size { @has_way_on(goal, may_go_fast, distances, from) }
-
       // No distance reaches the number of spaces found so far, so there are enough rounds.
       invariant every found in distances {
         if found is some(moves) {

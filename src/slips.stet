@@ -94,8 +94,6 @@ proof fn prospects_never_improve(attempt: Drive, earlier: Int, later: Int) {
     prospects_never_improve(attempt, earlier, later - 1)
     spec scene = attempt.scene()
     spec played = attempt.turns[later - 1]
-    prove played.before == attempt.after_turn(later - 1)
-      and played.before.fuel == played.after.fuel + 1
     if fewest_turns(scene, played.after.position, played.after.fuel) is some(left) {
       prove is_sure(scene, played.before.position, left + 1)
       more_turns_are_as_good(scene, played.before.position, left + 1, played.before.fuel)
